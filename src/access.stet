@@ -1,11 +1,18 @@
 // Who is calling, and which rows they may reach. A statement takes each table from one of these
 // functions, and the library adds the owner's condition, so a handler can't forget it.
 
+import error
+import json { Json }
 import keys
 import sql { Row }
 import server/auth
-import server/http { Staff }
-import server/tables
+import server/db { Tx }
+import server/http { SignedIn, Staff }
+import server/owned
+import server/row_ids
+import server/tables { Admits, OfTenant }
+import server/verbs
+import ./quota { Limits }
 
 // ## Signing in
 
@@ -44,3 +51,98 @@ Accounts is tables.OfMember {
 pub fn accounts(operator: Staff<Text>) -> sql.Writable<Accounts, sql.Everyone> {
   Accounts.whole().for_staff(operator)
 }
+
+// ## A study's team
+
+pub type Role = researcher | interviewer | analyst
+pub Role is Json
+pub Role is Row
+
+pub type StudyKind {}
+pub StudyKind is auth.TenantKind { name = "study" }
+
+data Membership is Row { role: Role }
+
+pub type Team {}
+
+Team is tables.OfTenant {
+  Tenant = StudyKind
+  name = "member"
+  tenant_column = "study_id"
+}
+
+Team is tables.Admits {
+  Row = Membership
+  member_column = "account_id"
+}
+
+data InStudy { study: Int }
+
+// Someone on the team of the study in the path. Anyone else gets 404.
+pub check Member { tenant: owned.TenantOf<StudyKind> }
+
+// In a change, this locks the study until the commit. So a study's writes take turns, and what a
+// handler has counted is still true when it saves.
+fn admit_as(roles: [Role], by: SignedIn<Text>, given: InStudy, edit tx: Tx) -> Member {
+  (tenant, found) = Team.admit_in(edit tx, by.owner(), "{given.study}")
+  if not roles.has(found.role) { fail error.forbidden("your role doesn't allow that") }
+  Member { tenant }
+}
+
+pub Member is verbs.Caller<Text> {
+  checks = ["member"]
+  fn admit(take by: SignedIn<Text>, given: InStudy, edit tx: Tx) -> Member {
+    admit_as(Role.all, by, given, edit tx)
+  }
+}
+
+pub check Researcher { pub member: Member }
+
+pub Researcher is verbs.Caller<Text> {
+  checks = ["member", "not interviewer", "not analyst"]
+  fn admit(take by: SignedIn<Text>, given: InStudy, edit tx: Tx) -> Researcher {
+    Researcher { member: admit_as([:researcher], by, given, edit tx) }
+  }
+}
+
+// ## A study's tables
+
+pub type Studies {}
+
+Studies is tables.OfTenant {
+  Tenant = StudyKind
+  name = "study"
+  tenant_column = "id"
+}
+
+pub Studies is row_ids.Table {
+  Key = Int
+  fn column() -> row_ids.Column { Studies.whole().ids_in("id") }
+}
+
+// Adds a study, whose first researcher is `user`.
+pub fn found_study(edit tx: Tx, user: SignedIn<Text>, name: Str, limits: Limits) -> Researcher {
+  account_id = user.id.to_int() else panic("sign_in gives every caller a number")
+  if user.id == operator_id {
+    fail error.forbidden("the operator needs an account for that")
+  }
+
+  tenant = Studies.add_tenant(edit tx, """
+    name = {name},
+    planned_size = {limits.planned_size},
+    max_tree_percent = {limits.max_tree_percent},
+    codes_per_respondent = {limits.codes_per_respondent},
+    code_budget = {limits.code_budget}
+    """)
+  tx.execute(
+    "insert into {Team.writable(tenant)} (account_id, role) values ({account_id}, 'researcher')"
+  )
+  Researcher { member: Member { tenant } }
+}
+
+pub fn studies_of(user: SignedIn<Text>) -> sql.Rows<Studies> {
+  Studies.readable_in(Team.tenants_of(user.owner()))
+}
+
+pub fn Member.study(self) -> sql.Rows<Studies> { Studies.readable(@tenant) }
+pub fn Researcher.study(self) -> sql.Writable<Studies> { Studies.writable(@member.tenant) }

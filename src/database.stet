@@ -14,5 +14,23 @@ pub Migrations is db.Schema {
       "create_account",
       "create table account (id bigserial primary key, name text not null, token_hash bytea unique)",
     ),
+    db.step(
+      "create_study",
+      """
+        create table study (
+          id bigserial primary key,
+          name text not null,
+          planned_size int not null check (planned_size >= 1),
+          max_tree_percent int not null check (max_tree_percent between 1 and 100),
+          codes_per_respondent int not null check (codes_per_respondent >= 1),
+          code_budget int not null check (code_budget >= 0));
+        create table member (
+          study_id bigint not null references study,
+          account_id bigint not null references account,
+          role text not null check (role in ('researcher', 'interviewer', 'analyst')),
+          primary key (study_id, account_id));
+        create index member_by_account on member (account_id, study_id)
+        """,
+    ),
   ]
 }

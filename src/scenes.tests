@@ -2,10 +2,11 @@
 import json
 import keys { FakeKeys }
 import server/db { Schema }
-import server/scenarios { TestClient, as_user }
+import server/scenarios { Reply, TestClient, as_user }
 import server/test_db
 import ./database
 import ./main
+import ./quota { Limits }
 
 const admin_token: Str = "the operator's token for tests"
 
@@ -28,4 +29,35 @@ pub fn add_account(name: Str) -> Account {
   id = operator().post("/accounts", json.object().put("name", name).finish()).int_at("id")
   token = operator().post("/accounts/{id}/token", "").text_at("token")
   Account { id, client: with_token(name, token) }
+}
+
+// Loose enough that only the limit a test changes gets in its way.
+pub const roomy = Limits {
+  planned_size: 100,
+  max_tree_percent: 100,
+  codes_per_respondent: 3,
+  code_budget: 100,
+}
+
+pub fn study_json(name: Str, limits: Limits = roomy) -> Text {
+  json.object().put("name", name).put("limits", limits).finish()
+}
+
+// A study, and the researcher who made it.
+pub data Study { id: Int, path: Text, researcher: Account }
+
+pub fn new_study(limits: Limits = roomy, name: Str = "rita") -> Study {
+  researcher = add_account(name)
+  id = researcher.client.post("/studies", study_json("{name}'s study", limits)).int_at("id")
+  Study { id, path: "/studies/{id}", researcher }
+}
+
+pub fn Study.get(self, path: Str) -> Reply { @researcher.client.get("{@path}{path}") }
+
+pub fn Study.post(self, path: Str, body: Str = "") -> Reply {
+  @researcher.client.post("{@path}{path}", body)
+}
+
+pub fn Study.change_limits(self, body: Str) -> Reply {
+  @researcher.client.patch("{@path}/limits", body)
 }

@@ -1,0 +1,37 @@
+import keys
+import server/scenarios
+import ./scenes { new_study, study_json, with_server }
+
+with scenarios, Keys, KeyChecks = scenes.test_keys()
+
+test "a study is seen only by its team" {
+  with_server(() => {
+    (ritas, rays) = (new_study(), new_study(name: "ray"))
+    expect ritas.get("").text_at("name") == "rita's study"
+    expect rays.researcher.client.get(ritas.path).status() == 404
+    expect scenes.operator().get(ritas.path).status() == 404
+
+    listed = rays.researcher.client.get("/studies")
+    expect listed.int_at("items.size") == 1 and listed.int_at("items.0.id") == rays.id
+  })
+}
+
+test "a researcher changes one limit, and the others stay" {
+  with_server(() => {
+    study = new_study()
+    expect study.change_limits(`{"max_tree_percent":30}`).status() == 200
+    for bad in [`{"max_tree_percent":0}`, `{"max_tree_percent":101}`, `{"code_budget":-1}`] {
+      expect study.change_limits(bad).status() == 400
+    }
+
+    expect study.get("").json_at("limits")
+      == json.encode(Limits { ..scenes.roomy, max_tree_percent: 30 })
+  })
+}
+
+test "a study needs a name, and an account to be its researcher" {
+  with_server(() => {
+    expect scenes.add_account("ann").client.post("/studies", study_json(" ")).status() == 400
+    expect scenes.operator().post("/studies", study_json("Trucks")).status() == 403
+  })
+}
