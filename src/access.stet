@@ -146,3 +146,6 @@ pub fn studies_of(user: SignedIn<Text>) -> sql.Rows<Studies> {
 
 pub fn Member.study(self) -> sql.Rows<Studies> { Studies.readable(@tenant) }
 pub fn Researcher.study(self) -> sql.Writable<Studies> { Studies.writable(@member.tenant) }
+
+pub fn Member.team(self) -> sql.Rows<Team> { Team.readable(@tenant) }
+pub fn Researcher.team(self) -> sql.Writable<Team> { Team.writable(@member.tenant) }

@@ -1,5 +1,6 @@
 // The tables, and the constraints and rules that the database holds every write to.
 import server/db
+import server/db_rules
 import server/idempotency_sql
 
 pub type Migrations {}
@@ -31,6 +32,12 @@ pub Migrations is db.Schema {
           primary key (study_id, account_id));
         create index member_by_account on member (account_id, study_id)
         """,
+    ),
+    db_rules.always(
+      "study_has_researcher",
+      "study",
+      "exists (select 1 from member where study_id = study.id and role = 'researcher')",
+      message: "a study needs at least one researcher",
     ),
   ]
 }

@@ -4,6 +4,7 @@ import keys { FakeKeys }
 import server/db { Schema }
 import server/scenarios { Reply, TestClient, as_user }
 import server/test_db
+import ./access { Role }
 import ./database
 import ./main
 import ./quota { Limits }
@@ -60,4 +61,15 @@ pub fn Study.post(self, path: Str, body: Str = "") -> Reply {
 
 pub fn Study.change_limits(self, body: Str) -> Reply {
   @researcher.client.patch("{@path}/limits", body)
+}
+
+pub fn Study.set_role(self, account_id: Int, role: Role) -> Reply {
+  body = json.object().put("role", role).finish()
+  @researcher.client.put("{@path}/team/{account_id}", body)
+}
+
+pub fn Study.hire(self, name: Str, role: Role) -> Account {
+  account = add_account(name)
+  expect @set_role(account.id, role).status() == 200
+  account
 }
