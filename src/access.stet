@@ -149,3 +149,18 @@ pub fn Researcher.study(self) -> sql.Writable<Studies> { Studies.writable(@membe
 
 pub fn Member.team(self) -> sql.Rows<Team> { Team.readable(@tenant) }
 pub fn Researcher.team(self) -> sql.Writable<Team> { Team.writable(@member.tenant) }
+
+pub type Questionnaire {}
+
+Questionnaire is tables.OfTenant {
+  Tenant = StudyKind
+  name = "question"
+  tenant_column = "study_id"
+  fixed = ["position", "choices"]
+}
+
+pub fn Member.questions(self) -> sql.Rows<Questionnaire> { Questionnaire.readable(@tenant) }
+
+pub fn Researcher.questions(self) -> sql.Writable<Questionnaire> {
+  Questionnaire.writable(@member.tenant)
+}

@@ -39,5 +39,18 @@ pub Migrations is db.Schema {
       "exists (select 1 from member where study_id = study.id and role = 'researcher')",
       message: "a study needs at least one researcher",
     ),
+    db.step(
+      "create_question",
+      """
+        create table question (
+          study_id bigint not null references study,
+          position int not null,
+          key text not null,
+          prompt text not null,
+          choices text[] not null,
+          primary key (study_id, position),
+          unique (study_id, key))
+        """,
+    ),
   ]
 }

@@ -7,6 +7,7 @@ import server/test_db
 import ./access { Role }
 import ./database
 import ./main
+import ./questionnaire { Question }
 import ./quota { Limits }
 
 const admin_token: Str = "the operator's token for tests"
@@ -40,8 +41,13 @@ pub const roomy = Limits {
   code_budget: 100,
 }
 
+pub const truck_questions: List<Question> = [
+  Question { key: "food", prompt: "What do you sell?", choices: ["tacos", "curry"] },
+  Question { key: "permit", prompt: "Do you have a permit?", choices: ["yes", "no"] },
+]
+
 pub fn study_json(name: Str, limits: Limits = roomy) -> Text {
-  json.object().put("name", name).put("limits", limits).finish()
+  json.object().put("name", name).put("limits", limits).put("questions", truck_questions).finish()
 }
 
 // A study, and the researcher who made it.

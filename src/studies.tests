@@ -35,3 +35,25 @@ test "a study needs a name, and an account to be its researcher" {
     expect scenes.operator().post("/studies", study_json("Trucks")).status() == 403
   })
 }
+
+test "a study's questions come back in order" {
+  with_server(() => {
+    expect new_study().get("/questions").body == json.encode(scenes.truck_questions)
+  })
+}
+
+test "a study whose answers would be ambiguous is refused" {
+  with_server(() => {
+    ann = scenes.add_account("ann").client
+    good = study_json("Trucks")
+    same_keys = good.replace(`"key":"permit"`, `"key":"food"`)
+    same_choices = good.replace("curry", "tacos")
+    one_choice = good.replace(`,"curry"`, "")
+    odd_key = good.replace(`"key":"food"`, `"key":"a/b"`)
+    for bad in [same_keys, same_choices, one_choice, odd_key] {
+      expect ann.post("/studies", bad).status() == 400
+    }
+
+    expect ann.get("/studies").int_at("items.size") == 0
+  })
+}

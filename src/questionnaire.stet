@@ -1,0 +1,28 @@
+// A study's questions. They never change, so an answer can be stored as the position of its choice.
+import json { Json }
+import sql { Row }
+
+const max_questions = 50
+const max_choices = 20
+
+// A key names its question in answers and in paths.
+type Key = Text
+  where 1 <= it.size <= 40 and it.bytes.all(b => b is 'a'..='z' | '0'..='9' | '_'),
+    "must be 1 to 40 lower-case letters, digits and underscores"
+
+type Prompt = Text where not it.is_blank() and it.char_count() <= 500
+type Label = Text where not it.is_blank() and it.char_count() <= 100
+
+type Choices = List<Label>
+  where 2 <= it.size <= max_choices and Set.of(it).size == it.size,
+    "must be 2 to 20 different choices"
+
+pub data Question is Json, Row { key: Key, prompt: Prompt, choices: Choices }
+
+pub type Questions = List<Question>
+  where 1 <= it.size <= max_questions and has_distinct_keys(it),
+    "must be 1 to 50 questions with different keys"
+
+fn has_distinct_keys(questions: [Question]) -> Bool {
+  Set.of(questions.map(question => copy question.key)).size == questions.size
+}
