@@ -41,6 +41,10 @@ pub fn sign_in(request: http.SignInRequest, admin_token: keys.Key) -> auth.SignI
   })
 }
 
+fn account_id_of(user: SignedIn<Text>) -> Int {
+  user.id.to_int() else panic("sign_in gives every caller a number")
+}
+
 pub type Accounts {}
 
 Accounts is tables.OfMember {
@@ -79,14 +83,14 @@ Team is tables.Admits {
 data InStudy { study: Int }
 
 // Someone on the team of the study in the path. Anyone else gets 404.
-pub check Member { tenant: owned.TenantOf<StudyKind> }
+pub check Member { tenant: owned.TenantOf<StudyKind>, pub readonly account_id: Int }
 
 // In a change, this locks the study until the commit. So a study's writes take turns, and what a
 // handler has counted is still true when it saves.
 fn admit_as(roles: [Role], by: SignedIn<Text>, given: InStudy, edit tx: Tx) -> Member {
   (tenant, found) = Team.admit_in(edit tx, by.owner(), "{given.study}")
   if not roles.has(found.role) { fail error.forbidden("your role doesn't allow that") }
-  Member { tenant }
+  Member { tenant, account_id: account_id_of(by) }
 }
 
 pub Member is verbs.Caller<Text> {
@@ -102,6 +106,26 @@ pub Researcher is verbs.Caller<Text> {
   checks = ["member", "not interviewer", "not analyst"]
   fn admit(take by: SignedIn<Text>, given: InStudy, edit tx: Tx) -> Researcher {
     Researcher { member: admit_as([:researcher], by, given, edit tx) }
+  }
+}
+
+// Someone who meets respondents, to interview them and hand them codes.
+pub check Fieldworker { pub member: Member }
+
+pub Fieldworker is verbs.Caller<Text> {
+  checks = ["member", "not analyst"]
+  fn admit(take by: SignedIn<Text>, given: InStudy, edit tx: Tx) -> Fieldworker {
+    Fieldworker { member: admit_as([:researcher, :interviewer], by, given, edit tx) }
+  }
+}
+
+// Someone who may see answers and results.
+pub check Analyst { pub member: Member }
+
+pub Analyst is verbs.Caller<Text> {
+  checks = ["member", "not interviewer"]
+  fn admit(take by: SignedIn<Text>, given: InStudy, edit tx: Tx) -> Analyst {
+    Analyst { member: admit_as([:researcher, :analyst], by, given, edit tx) }
   }
 }
 
@@ -122,7 +146,7 @@ pub Studies is row_ids.Table {
 
 // Adds a study, whose first researcher is `user`.
 pub fn found_study(edit tx: Tx, user: SignedIn<Text>, name: Str, limits: Limits) -> Researcher {
-  account_id = user.id.to_int() else panic("sign_in gives every caller a number")
+  account_id = account_id_of(user)
   if user.id == operator_id {
     fail error.forbidden("the operator needs an account for that")
   }
@@ -137,7 +161,7 @@ pub fn found_study(edit tx: Tx, user: SignedIn<Text>, name: Str, limits: Limits)
   tx.execute(
     "insert into {Team.writable(tenant)} (account_id, role) values ({account_id}, 'researcher')"
   )
-  Researcher { member: Member { tenant } }
+  Researcher { member: Member { tenant, account_id } }
 }
 
 pub fn studies_of(user: SignedIn<Text>) -> sql.Rows<Studies> {
@@ -163,4 +187,18 @@ pub fn Member.questions(self) -> sql.Rows<Questionnaire> { Questionnaire.readabl
 
 pub fn Researcher.questions(self) -> sql.Writable<Questionnaire> {
   Questionnaire.writable(@member.tenant)
+}
+
+pub type Respondents {}
+
+Respondents is tables.OfTenant {
+  Tenant = StudyKind
+  name = "respondent"
+  tenant_column = "study_id"
+}
+
+pub fn Member.respondents(self) -> sql.Rows<Respondents> { Respondents.readable(@tenant) }
+
+pub fn Fieldworker.respondents(self) -> sql.Writable<Respondents> {
+  Respondents.writable(@member.tenant)
 }

@@ -52,5 +52,23 @@ pub Migrations is db.Schema {
           unique (study_id, key))
         """,
     ),
+    db.step(
+      "create_respondent",
+      """
+        create table respondent (
+          study_id bigint not null references study,
+          id bigint not null,
+          seed_id bigint not null,
+          recruiter_id bigint,
+          generation int not null,
+          answers smallint[] not null,
+          recorded_by bigint not null,
+          recorded_at timestamptz not null default now(),
+          primary key (study_id, id),
+          constraint seed_starts_tree check (
+            recruiter_id is not null or (generation = 0 and seed_id = id)));
+        create index respondent_by_tree on respondent (study_id, seed_id)
+        """,
+    ),
   ]
 }

@@ -11,6 +11,7 @@ import server/http
 import ./access
 import ./accounts
 import ./database
+import ./respondents
 import ./team
 import ./studies
 
@@ -18,6 +19,7 @@ fn add_routes(edit router: http.Router<Text>) {
   accounts.add_routes(edit router)
   studies.add_routes(edit router)
   team.add_routes(edit router)
+  respondents.add_routes(edit router)
   router.health("/healthz", () => true)
 }
 

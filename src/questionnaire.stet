@@ -26,3 +26,30 @@ pub type Questions = List<Question>
 fn has_distinct_keys(questions: [Question]) -> Bool {
   Set.of(questions.map(question => copy question.key)).size == questions.size
 }
+
+// The label of the choice that was made, by its question's key. A skipped question is left out.
+pub type WordedAnswers = Map<Text, Text>
+
+// For each question in order, the position of the choice that was made, or none if it was skipped.
+pub type Answers = List<Size?>
+
+pub type BadAnswer = unknown_question | unknown_choice(Text)
+
+pub fn read_answers(questions: [Question], worded: WordedAnswers) -> Answers {
+  var answers = List<Size?>.filled(questions.size, none)
+  for key, label in worded {
+    at = questions.find_where(question => question.key == key) else fail BadAnswer.unknown_question
+    answers[at] = questions[at].choices.find(label) else fail BadAnswer.unknown_choice(key)
+  }
+
+  answers
+}
+
+pub fn word_answers(questions: [Question], answers: Answers) -> WordedAnswers {
+  var worded = WordedAnswers()
+  for at, question in questions {
+    if answers[at] is some(choice) { worded[question.key] = question.choices[choice] }
+  }
+
+  worded
+}

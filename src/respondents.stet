@@ -1,0 +1,101 @@
+// Interviewers record respondents, and analysts read what they said.
+import error
+import format
+import json { Json }
+import sql { Row }
+import server/db { Page, Tx }
+import server/http { Created }
+import server/owned
+import server/row
+import server/verbs { Verbs }
+import ./access { Analyst, Fieldworker }
+import ./questionnaire { Answers, Question, WordedAnswers }
+import ./studies
+
+// With the budget of codes, this bounds the size of a study.
+const max_seeds = 1_000
+
+pub fn add_routes(edit router: http.Router<Text>) {
+  router.change("POST /studies/:study/seeds", add_seed)
+  router.query("GET /studies/:study/respondents", list_respondents)
+  router.query("GET /studies/:study/respondents/:id", show_respondent)
+}
+
+// Where someone stands in the recruitment. Ids count from 1 in each study, and a tree goes by the
+// id of its seed, who is the person it started with.
+pub data Place is Row { id: Int, seed_id: Int, recruiter_id: Int?, generation: Size }
+pub Place is Json { writes_null = true }
+
+// ## Recording
+// These reply with just the Place. A reply is stored for retries, and mustn't be a second copy of
+// the answers.
+
+data NewSeed is Json { answers: WordedAnswers }
+
+fn add_seed(worker: Fieldworker, edit tx: Tx, new: NewSeed) -> Created<Place> {
+  seeds = row.required(
+    tx.one<Int>("select count(*) from {worker.member.respondents()} where generation = 0")
+  )
+  if seeds >= max_seeds {
+    fail error.conflict("a study can have {max_seeds} seeds at most", code: "too_many_seeds")
+  }
+
+  id = next_id(edit tx, worker)
+  place = Place { id, seed_id: id, recruiter_id: none, generation: 0 }
+  record(edit tx, worker, place, new.answers)
+  Created(place)
+}
+
+fn next_id(edit tx: Tx, worker: Fieldworker) -> Int {
+  row.required(tx.one<Int>("select coalesce(max(id), 0) + 1 from {worker.member.respondents()}"))
+}
+
+data NewRow is Row { place: Place, answers: Answers, recorded_by: Int }
+
+fn record(edit tx: Tx, worker: Fieldworker, place: Place, worded: WordedAnswers) {
+  questions = studies.list_questions(worker.member, edit tx)
+  answers = questionnaire.read_answers(questions, worded) catch e {
+    fail match e {
+      :unknown_question => error.bad_request("there's no such question", code: "unknown_question")
+      :unknown_choice(key) => error.with_field(
+        error.bad_request("that isn't one of the choices", code: "unknown_choice"),
+        "answers.{key}",
+      )
+    }
+  }
+
+  tx.insert(worker.respondents(), NewRow { place, answers, recorded_by: worker.member.account_id })
+}
+
+// ## Reading
+
+data Stored is Row { place: Place, answers: Answers, recorded_by: Int, recorded_at: Moment }
+
+data Respondent {
+  place: format.Flat<Place>,
+  answers: WordedAnswers,
+  recorded_by: Int,
+  recorded_at: Moment,
+}
+
+Respondent is Json { writes_null = true }
+
+fn Stored.worded(self, questions: [Question]) -> Respondent {
+  Respondent {
+    place: format.Flat(@place),
+    answers: questionnaire.word_answers(questions, @answers),
+    recorded_by: @recorded_by,
+    recorded_at: @recorded_at,
+  }
+}
+
+fn list_respondents(analyst: Analyst, edit tx: Tx, paging: owned.Wanted<100>) -> Page<Respondent> {
+  questions = studies.list_questions(analyst.member, edit tx)
+  page = tx.page<Stored>(analyst.member.respondents(), "id", paging.page())
+  Page { items: page.items.map(stored => stored.worded(questions)), next: page.next }
+}
+
+fn show_respondent(analyst: Analyst, edit tx: Tx, id: Int) -> Respondent {
+  stored = error.found(tx.find<Stored>(analyst.member.respondents(), id))
+  stored.worded(studies.list_questions(analyst.member, edit tx))
+}
