@@ -39,7 +39,8 @@ pub fn read_answers(questions: [Question], worded: WordedAnswers) -> Answers {
   var answers = List<Size?>.filled(questions.size, none)
   for key, label in worded {
     at = questions.find_where(question => question.key == key) else fail BadAnswer.unknown_question
-    answers[at] = questions[at].choices.find(label) else fail BadAnswer.unknown_choice(key)
+    answers[at] = questions[at].choices.find_where(choice => choice == label)
+      else fail BadAnswer.unknown_choice(key)
   }
 
   answers

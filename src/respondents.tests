@@ -24,6 +24,7 @@ test "a question may be skipped, but an answer has to be one of its choices" {
   with_server(() => {
     study = new_study()
     expect study.post("/seeds", `{"answers":{"food":"soup"}}`).text_at("field") == "answers.food"
+    expect study.post("/seeds", `{"answers":{"food":""}}`).text_at("code") == "unknown_choice"
     expect study.post("/seeds", `{"answers":{"age":"40"}}`).text_at("code") == "unknown_question"
     expect study.post("/seeds", `{"answers":{"permit":"yes"}}`).status() == 201
 
