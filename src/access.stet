@@ -202,3 +202,14 @@ pub fn Member.respondents(self) -> sql.Rows<Respondents> { Respondents.readable(
 pub fn Fieldworker.respondents(self) -> sql.Writable<Respondents> {
   Respondents.writable(@member.tenant)
 }
+
+pub type Codes {}
+
+Codes is tables.OfTenant {
+  Tenant = StudyKind
+  name = "code"
+  tenant_column = "study_id"
+}
+
+pub fn Member.codes(self) -> sql.Rows<Codes> { Codes.readable(@tenant) }
+pub fn Fieldworker.codes(self) -> sql.Writable<Codes> { Codes.writable(@member.tenant) }

@@ -65,9 +65,24 @@ pub Migrations is db.Schema {
           recorded_by bigint not null,
           recorded_at timestamptz not null default now(),
           primary key (study_id, id),
+          unique (study_id, seed_id, id),
           constraint seed_starts_tree check (
-            recruiter_id is not null or (generation = 0 and seed_id = id)));
-        create index respondent_by_tree on respondent (study_id, seed_id)
+            recruiter_id is not null or (generation = 0 and seed_id = id)))
+        """,
+    ),
+    db.step(
+      "create_code",
+      """
+        create table code (
+          study_id bigint not null references study,
+          code text not null,
+          holder_id bigint not null,
+          seed_id bigint not null,
+          status text not null check (status in ('open', 'used', 'withdrawn')),
+          primary key (study_id, code),
+          unique (study_id, holder_id, code),
+          foreign key (study_id, seed_id, holder_id) references respondent (study_id, seed_id, id));
+        create index code_by_tree on code (study_id, seed_id, status)
         """,
     ),
   ]

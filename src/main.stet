@@ -11,6 +11,7 @@ import server/http
 import ./access
 import ./accounts
 import ./database
+import ./codes
 import ./respondents
 import ./team
 import ./studies
@@ -20,6 +21,7 @@ fn add_routes(edit router: http.Router<Text>) {
   studies.add_routes(edit router)
   team.add_routes(edit router)
   respondents.add_routes(edit router)
+  codes.add_routes(edit router)
   router.health("/healthz", () => true)
 }
 

@@ -79,3 +79,14 @@ pub fn Study.hire(self, name: Str, role: Role) -> Account {
   expect @set_role(account.id, role).status() == 200
   account
 }
+
+// Records a seed, and returns their id.
+pub fn Study.seed(self, food: Str = "tacos") -> Int {
+  @post("/seeds", json.object().put("answers", sells(food)).finish()).int_at("id")
+}
+
+fn sells(food: Str) -> Map<Text, Text> { Map.of_pairs([("food", copy food)]) }
+
+pub fn Study.issue(self, holder: Int, count: Int) -> Reply {
+  @post("/respondents/{holder}/codes", json.object().put("count", count).finish())
+}

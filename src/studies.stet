@@ -47,8 +47,6 @@ pub fn list_questions(member: Member, edit tx: Tx) -> List<Question> {
   tx.all<Question>("select * from {member.questions()} order by position")
 }
 
-pub fn limits_of(edit tx: Tx, member: Member) -> Limits { show_study(member, edit tx).limits }
-
 // New limits govern the codes issued from now on. Those already handed out still work.
 fn change_limits(researcher: Researcher, edit tx: Tx, patch: http.Patch<Limits>) -> Limits {
   before = show_study(researcher.member, edit tx)

@@ -1,0 +1,37 @@
+// Counts a study's respondents and codes, for the decisions in quota.stet.
+import sql
+import server/db { Tx }
+import server/row
+import ./access { Member }
+import ./quota { Holder, Standing, Tree }
+
+pub fn standing(edit tx: Tx, member: Member) -> Standing {
+  row.required(tx.one<Standing>("""
+    select planned_size, max_tree_percent, codes_per_respondent, code_budget,
+      (select count(*) from {member.respondents()}) as sample_size,
+      (select count(*) from {member.codes()} where status <> 'withdrawn') as codes_spent
+    from {member.study()}
+    """))
+}
+
+pub fn trees(member: Member) -> sql.Rows<Tree> {
+  """
+    select seed_id, count(*) as size,
+      (select count(*) from {member.codes()}
+        where code.seed_id = respondent.seed_id and status = 'open') as open_codes
+    from {member.respondents()} group by seed_id
+    """
+}
+
+pub fn tree(edit tx: Tx, member: Member, seed_id: Int) -> Tree? {
+  tx.one<Tree>("select * from {trees(member).where("seed_id = {seed_id}")}")
+}
+
+pub fn holders(member: Member) -> sql.Rows<Holder> {
+  """
+    select id, seed_id, false as is_excluded,
+      (select count(*) from {member.codes()}
+        where holder_id = respondent.id and status <> 'withdrawn') as codes_spent
+    from {member.respondents()}
+    """
+}

@@ -1,0 +1,87 @@
+// Hands out invitation codes, and looks them up.
+import error
+import json { Json }
+import sql { Row }
+import server/db { Page, Tx }
+import server/http { Created }
+import server/owned
+import server/row
+import server/row_ids
+import server/verbs { Verbs }
+import ./access { Fieldworker, Member, Researcher }
+import ./census
+import ./code
+import ./quota { Allowance, Holder, Refusal }
+
+pub fn add_routes(edit router: http.Router<Text>) {
+  router.change("POST /studies/:study/respondents/:id/codes", issue_codes)
+  router.query("GET /studies/:study/codes", list_codes)
+  router.query("GET /studies/:study/codes/:typed", show_code)
+}
+
+pub type Status = open | used | withdrawn
+pub Status is Json
+pub Status is Row
+
+// The holder is the respondent who was given the code to pass on.
+pub data Invitation is Json, Row { code: Text, holder_id: Int, seed_id: Int, status: Status }
+
+data Wanted is Json { count: Allowance }
+data Issued is Json { codes: List<Text> }
+
+// No code is ever deleted, so a retry may always be shown the first reply.
+Issued is row_ids.Searchable { skip codes }
+
+// Issues all of the codes that are asked for, or none.
+fn issue_codes(worker: Fieldworker, edit tx: Tx, id: Int, wanted: Wanted) -> Created<Issued> {
+  holder = error.found(tx.find<Holder>(census.holders(worker.member), id))
+  tree = row.required(census.tree(edit tx, worker.member, holder.seed_id))
+  standing = census.standing(edit tx, worker.member)
+  if standing.refusal(tree, holder, wanted.count) is some(reason) { fail refused(reason) }
+
+  codes = List.filled_by(wanted.count, _ => code.draw())
+  _ = tx.insert_all(
+    worker.codes(),
+    codes.map(code => {
+      Invitation { code, holder_id: holder.id, seed_id: holder.seed_id, status: :open }
+    }),
+  )
+  Created(Issued { codes })
+}
+
+fn refused(reason: Refusal) -> error.Error {
+  match reason {
+    :excluded => error.conflict("that respondent has been excluded", code: "excluded")
+    :tree_full => error.conflict("that would take the tree past its share", code: "tree_full")
+    :allowance_spent => {
+      error.conflict("that's more codes than one respondent may have", code: "allowance_spent")
+    }
+    :budget_spent => error.conflict("the study has too few codes left", code: "budget_spent")
+  }
+}
+
+pub fn find(edit tx: Tx, member: Member, typed: Str) -> Invitation {
+  unknown = error.new(404, "this study has no such code", code: "unknown_code")
+  text = code.read(typed) else fail unknown
+  tx.one<Invitation>("select * from {member.codes()} where code = {text}") else fail unknown
+}
+
+// Lets an interviewer check a code before the interview starts.
+fn show_code(worker: Fieldworker, edit tx: Tx, typed: Str) -> Invitation {
+  find(edit tx, worker.member, typed)
+}
+
+data Filter is http.Query { status: Status? = none, holder_id: Int? = none, seed_id: Int? = none }
+
+fn list_codes(
+  researcher: Researcher,
+  edit tx: Tx,
+  filter: Filter,
+  paging: owned.Wanted<100>,
+) -> Page<Invitation> {
+  var rows = researcher.member.codes()
+  if filter.status is some(status) { rows = rows.where("status = {status}") }
+  if filter.holder_id is some(holder_id) { rows = rows.where("holder_id = {holder_id}") }
+  if filter.seed_id is some(seed_id) { rows = rows.where("seed_id = {seed_id}") }
+  tx.page<Invitation>(rows, "holder_id, code", paging.page())
+}

@@ -1,0 +1,62 @@
+import keys
+import tasks
+import server/scenarios
+import ./quota { Limits }
+import ./scenes { new_study, roomy, with_server }
+
+with scenarios, Keys, keys.KeyChecks = scenes.test_keys()
+
+test "an interviewer hands out a code and checks it, but can't list the others" {
+  with_server(() => {
+    study = new_study()
+    (ivy, seed) = (study.hire("ivy", :interviewer).client, study.seed())
+    issued = ivy.post("{study.path}/respondents/{seed}/codes", `{"count":2}`)
+    expect issued.int_at("codes.size") == 2
+
+    shown = ivy.get("{study.path}/codes/{issued.text_at("codes.0").lower_ascii()}")
+    expect shown.text_at("status") == "open" and shown.int_at("holder_id") == seed
+    expect ivy.get("{study.path}/codes/AAAAA-AAAAA").text_at("code") == "unknown_code"
+    expect ivy.get("{study.path}/codes").status() == 403
+
+    other = study.seed()
+    _ = study.issue(other, 1)
+    expect study.get("/codes?status=open").int_at("items.size") == 3
+    expect study.get("/codes?status=used").int_at("items.size") == 0
+    expect study.get("/codes?holder_id={seed}").int_at("items.size") == 2
+    expect study.get("/codes?seed_id={other}").int_at("items.size") == 1
+  })
+}
+
+test "codes stop at a respondent's allowance, and at the study's budget" {
+  with_server(() => {
+    study = new_study(Limits { ..roomy, code_budget: 4 })
+    (first, second) = (study.seed(), study.seed())
+    expect study.issue(first, 3).status() == 201
+    expect study.issue(first, 1).text_at("code") == "allowance_spent"
+    expect study.issue(second, 2).text_at("code") == "budget_spent"
+    expect study.issue(second, 1).status() == 201
+    expect study.issue(second, 0).status() == 400 and study.issue(99, 1).status() == 404
+  })
+}
+
+test "of several requests at once for a tree's last place, one gets it" {
+  with_server(() => {
+    study = new_study(Limits { ..roomy, max_tree_percent: 2 })
+    seed = study.seed()
+    replies = tasks.map_index(3, _ => study.issue(seed, 1))
+    expect replies.map(reply => reply.status()).sorted() == [201, 409, 409]
+    expect replies.count(reply => reply.contains("tree_full")) == 2
+  })
+}
+
+test "a retry issues no more codes, even if a reply is lost" {
+  with_server(() => {
+    study = new_study()
+    path = "{study.path}/respondents/{study.seed()}/codes"
+    client = study.researcher.client.with_header("idempotency-key", "k")
+    _ = simulate(only: [:lost_reply], () => client.post(path, `{"count":1}`))
+    retried = client.post(path, `{"count":1}`).text_at("codes.0")
+    listed = study.get("/codes")
+    expect listed.int_at("items.size") == 1 and listed.text_at("items.0.code") == retried
+  })
+}
