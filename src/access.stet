@@ -213,3 +213,4 @@ Codes is tables.OfTenant {
 
 pub fn Member.codes(self) -> sql.Rows<Codes> { Codes.readable(@tenant) }
 pub fn Fieldworker.codes(self) -> sql.Writable<Codes> { Codes.writable(@member.tenant) }
+pub fn Researcher.codes(self) -> sql.Writable<Codes> { Codes.writable(@member.tenant) }

@@ -1,4 +1,4 @@
-// Hands out invitation codes, and looks them up.
+// An invitation code is issued to a respondent, and is then either used by a recruit or withdrawn.
 import error
 import json { Json }
 import sql { Row }
@@ -17,6 +17,7 @@ pub fn add_routes(edit router: http.Router<Text>) {
   router.change("POST /studies/:study/respondents/:id/codes", issue_codes)
   router.query("GET /studies/:study/codes", list_codes)
   router.query("GET /studies/:study/codes/:typed", show_code)
+  router.change("DELETE /studies/:study/codes/:typed", withdraw_code)
 }
 
 pub type Status = open | used | withdrawn
@@ -60,7 +61,7 @@ fn refused(reason: Refusal) -> error.Error {
   }
 }
 
-pub fn find(edit tx: Tx, member: Member, typed: Str) -> Invitation {
+fn find(edit tx: Tx, member: Member, typed: Str) -> Invitation {
   unknown = error.new(404, "this study has no such code", code: "unknown_code")
   text = code.read(typed) else fail unknown
   tx.one<Invitation>("select * from {member.codes()} where code = {text}") else fail unknown
@@ -69,6 +70,30 @@ pub fn find(edit tx: Tx, member: Member, typed: Str) -> Invitation {
 // Lets an interviewer check a code before the interview starts.
 fn show_code(worker: Fieldworker, edit tx: Tx, typed: Str) -> Invitation {
   find(edit tx, worker.member, typed)
+}
+
+fn find_open(edit tx: Tx, member: Member, typed: Str) -> Invitation {
+  invitation = find(edit tx, member, typed)
+  match invitation.status {
+    :open => invitation
+    :used => fail error.conflict("that code has already been used", code: "code_used")
+    :withdrawn => fail error.conflict("that code has been withdrawn", code: "code_withdrawn")
+  }
+}
+
+// Uses a code up. The database insists that the same transaction adds the respondent it admitted.
+pub fn redeem(edit tx: Tx, worker: Fieldworker, typed: Str) -> Invitation {
+  invitation = find_open(edit tx, worker.member, typed)
+  tx.must_change("update {worker.codes()} set status = 'used' where code = {invitation.code}")
+  invitation
+}
+
+// This frees the code's place in its holder's allowance, its tree's share and the study's budget.
+fn withdraw_code(researcher: Researcher, edit tx: Tx, typed: Str) {
+  invitation = find_open(edit tx, researcher.member, typed)
+  tx.must_change(
+    "update {researcher.codes()} set status = 'withdrawn' where code = {invitation.code}"
+  )
 }
 
 data Filter is http.Query { status: Status? = none, holder_id: Int? = none, seed_id: Int? = none }

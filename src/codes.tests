@@ -60,3 +60,60 @@ test "a retry issues no more codes, even if a reply is lost" {
     expect listed.int_at("items.size") == 1 and listed.text_at("items.0.code") == retried
   })
 }
+
+test "a withdrawn code admits nobody, and frees its place in every limit" {
+  with_server(() => {
+    study = new_study(Limits {
+      planned_size: 2,
+      max_tree_percent: 100,
+      codes_per_respondent: 1,
+      code_budget: 1,
+    })
+
+    seed = study.seed()
+    lost = study.code_for(seed)
+    expect study.issue(seed, 1).status() == 409
+    expect study.withdraw(lost).status() == 204
+    expect study.admit(lost).text_at("code") == "code_withdrawn"
+
+    replacement = study.code_for(seed)
+    expect study.admit(replacement).status() == 201
+    expect study.withdraw(replacement).text_at("code") == "code_used"
+  })
+}
+
+test "a code that's used and withdrawn at once is only one of those" {
+  with_server(() => {
+    study = new_study()
+    code = study.code_for(study.seed())
+    statuses = tasks.map_index(2, i => {
+      if i == 0 { study.admit(code).status() } else { study.withdraw(code).status() }
+    })
+
+    expect statuses == [201, 409] or statuses == [409, 204]
+  })
+}
+
+test "a full tree gets more codes only once the rest of the sample has grown" {
+  with_server(() => {
+    study = new_study(Limits { ..roomy, planned_size: 4, max_tree_percent: 50 })
+    recruit = study.recruit(study.seed())
+    for _ in 0..3 {
+      expect study.issue(recruit, 1).text_at("code") == "tree_full"
+      _ = study.seed()
+    }
+
+    expect study.issue(recruit, 1).status() == 409  // That would be 3 of 5.
+    _ = study.seed()
+    expect study.issue(recruit, 1).status() == 201
+  })
+}
+
+test "a code that's already out still works after the limits are lowered" {
+  with_server(() => {
+    study = new_study()
+    code = study.code_for(study.seed())
+    expect study.change_limits(`{"max_tree_percent":1,"code_budget":0}`).status() == 200
+    expect study.admit(code).status() == 201
+  })
+}

@@ -85,5 +85,30 @@ pub Migrations is db.Schema {
         create index code_by_tree on code (study_id, seed_id, status)
         """,
     ),
+    db.step(
+      "admit_by_code",
+      """
+        alter table respondent
+          add column code text,
+          add column recruiter_generation int generated always as (generation - 1) stored,
+          add unique (study_id, id, seed_id, generation),
+          add constraint recruit_has_code check ((recruiter_id is null) = (code is null)),
+          add constraint code_admits_one unique (study_id, code),
+          add constraint recruiter_held_code
+            foreign key (study_id, recruiter_id, code) references code (study_id, holder_id, code);
+        alter table respondent add constraint follows_recruiter
+          foreign key (study_id, recruiter_id, seed_id, recruiter_generation)
+          references respondent (study_id, id, seed_id, generation)
+        """,
+    ),
+    db_rules.always(
+      "used_code_has_recruit",
+      "code",
+      """
+        (status = 'used') = exists (select 1 from respondent
+          where respondent.study_id = code.study_id and respondent.code = code.code)
+        """,
+    ),
+    db_rules.on_update("code_closes_once", "code", "old.status = 'open' and new.status <> 'open'"),
   ]
 }

@@ -9,6 +9,7 @@ import server/owned
 import server/row
 import server/verbs { Verbs }
 import ./access { Analyst, Fieldworker }
+import ./codes
 import ./questionnaire { Answers, Question, WordedAnswers }
 import ./studies
 
@@ -17,6 +18,7 @@ const max_seeds = 1_000
 
 pub fn add_routes(edit router: http.Router<Text>) {
   router.change("POST /studies/:study/seeds", add_seed)
+  router.change("POST /studies/:study/respondents", add_recruit)
   router.query("GET /studies/:study/respondents", list_respondents)
   router.query("GET /studies/:study/respondents/:id", show_respondent)
 }
@@ -42,7 +44,23 @@ fn add_seed(worker: Fieldworker, edit tx: Tx, new: NewSeed) -> Created<Place> {
 
   id = next_id(edit tx, worker)
   place = Place { id, seed_id: id, recruiter_id: none, generation: 0 }
-  record(edit tx, worker, place, new.answers)
+  record(edit tx, worker, place, none, new.answers)
+  Created(place)
+}
+
+data NewRecruit is Json { code: Text, answers: WordedAnswers }
+
+fn add_recruit(worker: Fieldworker, edit tx: Tx, new: NewRecruit) -> Created<Place> {
+  invitation = codes.redeem(edit tx, worker, new.code)
+  recruiter = row.required(tx.find<Place>(worker.member.respondents(), invitation.holder_id))
+  place = Place {
+    id: next_id(edit tx, worker),
+    seed_id: recruiter.seed_id,
+    recruiter_id: recruiter.id,
+    generation: recruiter.generation + 1,
+  }
+
+  record(edit tx, worker, place, invitation.code, new.answers)
   Created(place)
 }
 
@@ -50,9 +68,9 @@ fn next_id(edit tx: Tx, worker: Fieldworker) -> Int {
   row.required(tx.one<Int>("select coalesce(max(id), 0) + 1 from {worker.member.respondents()}"))
 }
 
-data NewRow is Row { place: Place, answers: Answers, recorded_by: Int }
+data NewRow is Row { place: Place, code: Text?, answers: Answers, recorded_by: Int }
 
-fn record(edit tx: Tx, worker: Fieldworker, place: Place, worded: WordedAnswers) {
+fn record(edit tx: Tx, worker: Fieldworker, place: Place, code: Text?, worded: WordedAnswers) {
   questions = studies.list_questions(worker.member, edit tx)
   answers = questionnaire.read_answers(questions, worded) catch e {
     fail match e {
@@ -64,15 +82,23 @@ fn record(edit tx: Tx, worker: Fieldworker, place: Place, worded: WordedAnswers)
     }
   }
 
-  tx.insert(worker.respondents(), NewRow { place, answers, recorded_by: worker.member.account_id })
+  recorded_by = worker.member.account_id
+  tx.insert(worker.respondents(), NewRow { place, code, answers, recorded_by })
 }
 
 // ## Reading
 
-data Stored is Row { place: Place, answers: Answers, recorded_by: Int, recorded_at: Moment }
+data Stored is Row {
+  place: Place,
+  code: Text?,
+  answers: Answers,
+  recorded_by: Int,
+  recorded_at: Moment,
+}
 
 data Respondent {
   place: format.Flat<Place>,
+  code: Text?,
   answers: WordedAnswers,
   recorded_by: Int,
   recorded_at: Moment,
@@ -83,6 +109,7 @@ Respondent is Json { writes_null = true }
 fn Stored.worded(self, questions: [Question]) -> Respondent {
   Respondent {
     place: format.Flat(@place),
+    code: @code,
     answers: questionnaire.word_answers(questions, @answers),
     recorded_by: @recorded_by,
     recorded_at: @recorded_at,

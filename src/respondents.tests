@@ -1,4 +1,5 @@
 import keys
+import tasks
 import server/scenarios
 import ./scenes { new_study, with_server }
 
@@ -31,5 +32,50 @@ test "a question may be skipped, but an answer has to be one of its choices" {
     listed = study.get("/respondents")
     expect listed.int_at("items.size") == 1
     expect listed.json_at("items.0.answers") == `{"permit":"yes"}`
+  })
+}
+
+test "a recruit joins their recruiter's tree, one generation later" {
+  with_server(() => {
+    study = new_study()
+    _ = study.seed()
+    code = study.code_for(study.recruit(study.seed()))
+    expect study.admit(code.lower_ascii()).body
+      == `{"id":4,"seed_id":2,"recruiter_id":3,"generation":2}`
+    expect study.get("/respondents/4").text_at("code") == code
+  })
+}
+
+test "when several interviewers enter one code at once, it admits one person" {
+  with_server(() => {
+    study = new_study()
+    code = study.code_for(study.seed())
+    replies = tasks.map_index(3, _ => study.admit(code))
+    expect replies.map(reply => reply.status()).sorted() == [201, 409, 409]
+    expect replies.count(reply => reply.contains("code_used")) == 2
+    expect study.get("/respondents").int_at("items.size") == 2
+  })
+}
+
+test "a code is good only in its own study, and a bad answer doesn't use it up" {
+  with_server(() => {
+    study = new_study()
+    code = study.code_for(study.seed())
+    expect new_study(name: "ray").admit(code).text_at("code") == "unknown_code"
+    expect study.admit(code, "soup").status() == 400
+    expect study.admit(code).status() == 201
+  })
+}
+
+test "whatever fails during an interview, a retry records it once" {
+  set_time_limit(5m)
+  with_server(() => {
+    study = new_study()
+    code = study.code_for(study.seed())
+    client = study.researcher.client.with_header("idempotency-key", "k")
+    body = `{"code":"CODE","answers":{}}`.replace("CODE", code)
+    _ = simulate(() => client.post("{study.path}/respondents", body))
+    expect client.post("{study.path}/respondents", body).int_at("id") == 2
+    expect study.get("/respondents").int_at("items.size") == 2
   })
 }

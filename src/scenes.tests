@@ -90,3 +90,18 @@ fn sells(food: Str) -> Map<Text, Text> { Map.of_pairs([("food", copy food)]) }
 pub fn Study.issue(self, holder: Int, count: Int) -> Reply {
   @post("/respondents/{holder}/codes", json.object().put("count", count).finish())
 }
+
+pub fn Study.code_for(self, holder: Int) -> Text { @issue(holder, 1).text_at("codes.0") }
+
+pub fn Study.admit(self, code: Str, food: Str = "tacos") -> Reply {
+  @post("/respondents", json.object().put("code", code).put("answers", sells(food)).finish())
+}
+
+// Has `recruiter` bring someone in, and returns their id.
+pub fn Study.recruit(self, recruiter: Int, food: Str = "tacos") -> Int {
+  @admit(@code_for(recruiter), food).int_at("id")
+}
+
+pub fn Study.withdraw(self, code: Str) -> Reply {
+  @researcher.client.delete("{@path}/codes/{code}")
+}
