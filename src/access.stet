@@ -203,6 +203,10 @@ pub fn Fieldworker.respondents(self) -> sql.Writable<Respondents> {
   Respondents.writable(@member.tenant)
 }
 
+pub fn Researcher.respondents(self) -> sql.Writable<Respondents> {
+  Respondents.writable(@member.tenant)
+}
+
 pub type Codes {}
 
 Codes is tables.OfTenant {

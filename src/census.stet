@@ -8,7 +8,7 @@ import ./quota { Holder, Standing, Tree }
 pub fn standing(edit tx: Tx, member: Member) -> Standing {
   row.required(tx.one<Standing>("""
     select planned_size, max_tree_percent, codes_per_respondent, code_budget,
-      (select count(*) from {member.respondents()}) as sample_size,
+      (select count(*) from {member.respondents()} where excluded_because is null) as sample_size,
       (select count(*) from {member.codes()} where status <> 'withdrawn') as codes_spent
     from {member.study()}
     """))
@@ -16,7 +16,7 @@ pub fn standing(edit tx: Tx, member: Member) -> Standing {
 
 pub fn trees(member: Member) -> sql.Rows<Tree> {
   """
-    select seed_id, count(*) as size,
+    select seed_id, count(*) filter (where excluded_because is null) as size,
       (select count(*) from {member.codes()}
         where code.seed_id = respondent.seed_id and status = 'open') as open_codes
     from {member.respondents()} group by seed_id
@@ -29,7 +29,7 @@ pub fn tree(edit tx: Tx, member: Member, seed_id: Int) -> Tree? {
 
 pub fn holders(member: Member) -> sql.Rows<Holder> {
   """
-    select id, seed_id, false as is_excluded,
+    select id, seed_id, excluded_because is not null as is_excluded,
       (select count(*) from {member.codes()}
         where holder_id = respondent.id and status <> 'withdrawn') as codes_spent
     from {member.respondents()}

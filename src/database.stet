@@ -110,5 +110,26 @@ pub Migrations is db.Schema {
         """,
     ),
     db_rules.on_update("code_closes_once", "code", "old.status = 'open' and new.status <> 'open'"),
+    db.step(
+      "exclude_responses",
+      """
+        alter table respondent
+          add column excluded_because text,
+          alter column answers drop not null,
+          add constraint excluded_has_no_answers
+            check ((excluded_because is null) = (answers is not null))
+        """,
+    ),
+    db_rules.on_update(
+      "only_exclusion_changes_respondent",
+      "respondent",
+      """
+        old.excluded_because is null and new.excluded_because is not null
+        and new.id = old.id and new.seed_id = old.seed_id and new.generation = old.generation
+        and new.recruiter_id is not distinct from old.recruiter_id
+        and new.code is not distinct from old.code
+        """,
+    ),
+    db_rules.on_delete("respondent_is_kept", "respondent", "false"),
   ]
 }

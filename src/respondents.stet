@@ -1,4 +1,5 @@
-// Interviewers record respondents, and analysts read what they said.
+// Interviewers record respondents, analysts read what they said, and researchers exclude false
+// responses.
 import error
 import format
 import json { Json }
@@ -8,7 +9,7 @@ import server/http { Created }
 import server/owned
 import server/row
 import server/verbs { Verbs }
-import ./access { Analyst, Fieldworker }
+import ./access { Analyst, Fieldworker, Researcher }
 import ./codes
 import ./questionnaire { Answers, Question, WordedAnswers }
 import ./studies
@@ -21,6 +22,7 @@ pub fn add_routes(edit router: http.Router<Text>) {
   router.change("POST /studies/:study/respondents", add_recruit)
   router.query("GET /studies/:study/respondents", list_respondents)
   router.query("GET /studies/:study/respondents/:id", show_respondent)
+  router.change("POST /studies/:study/respondents/:id/exclusion", exclude)
 }
 
 // Where someone stands in the recruitment. Ids count from 1 in each study, and a tree goes by the
@@ -91,7 +93,8 @@ fn record(edit tx: Tx, worker: Fieldworker, place: Place, code: Text?, worded: W
 data Stored is Row {
   place: Place,
   code: Text?,
-  answers: Answers,
+  answers: Answers?,
+  excluded_because: Text?,
   recorded_by: Int,
   recorded_at: Moment,
 }
@@ -99,7 +102,8 @@ data Stored is Row {
 data Respondent {
   place: format.Flat<Place>,
   code: Text?,
-  answers: WordedAnswers,
+  answers: WordedAnswers?,
+  excluded_because: Text?,
   recorded_by: Int,
   recorded_at: Moment,
 }
@@ -110,7 +114,8 @@ fn Stored.worded(self, questions: [Question]) -> Respondent {
   Respondent {
     place: format.Flat(@place),
     code: @code,
-    answers: questionnaire.word_answers(questions, @answers),
+    answers: @answers.map(answers => questionnaire.word_answers(questions, answers)),
+    excluded_because: @excluded_because,
     recorded_by: @recorded_by,
     recorded_at: @recorded_at,
   }
@@ -125,4 +130,22 @@ fn list_respondents(analyst: Analyst, edit tx: Tx, paging: owned.Wanted<100>) ->
 fn show_respondent(analyst: Analyst, edit tx: Tx, id: Int) -> Respondent {
   stored = error.found(tx.find<Stored>(analyst.member.respondents(), id))
   stored.worded(studies.list_questions(analyst.member, edit tx))
+}
+
+// ## Excluding
+
+type Reason = Text where not it.is_blank() and it.char_count() <= 1_000
+data Exclusion is Json { reason: Reason }
+
+// Erases the answers for good. The row stays, as the link between a recruiter and later recruits.
+fn exclude(researcher: Researcher, edit tx: Tx, id: Int, exclusion: Exclusion) {
+  stored = error.found(tx.find<Stored>(researcher.member.respondents(), id))
+  if stored.excluded_because is not none {
+    fail error.conflict("that respondent has already been excluded", code: "excluded")
+  }
+
+  tx.must_change("""
+    update {researcher.respondents()} set answers = null, excluded_because = {exclusion.reason}
+    where id = {id}
+    """)
 }

@@ -1,7 +1,9 @@
 import keys
 import tasks
 import server/scenarios
-import ./scenes { new_study, with_server }
+import server/test_db
+import ./quota { Limits }
+import ./scenes { roomy, new_study, with_server }
 
 with scenarios, Keys, keys.KeyChecks = scenes.test_keys()
 
@@ -77,5 +79,49 @@ test "whatever fails during an interview, a retry records it once" {
     _ = simulate(() => client.post("{study.path}/respondents", body))
     expect client.post("{study.path}/respondents", body).int_at("id") == 2
     expect study.get("/respondents").int_at("items.size") == 2
+  })
+}
+
+test "an exclusion erases the answers, and keeps the recruits' ancestry" {
+  with_server(() => {
+    study = new_study()
+    fake = study.recruit(study.seed(), "curry")
+    (child, unused) = (study.recruit(fake), study.code_for(fake))
+    before = study.get("/respondents/{child}").body
+    expect study.exclude(fake).status() == 204
+
+    shown = study.get("/respondents/{fake}")
+    expect shown.json_at("answers") == "null" and shown.int_at("recruiter_id") == 1
+    expect shown.text_at("excluded_because") == "has no truck"
+    expect test_db.rows("select answers from respondent where id = 2")[0][0] is none
+    expect study.get("/respondents/{child}").body == before
+
+    expect study.issue(fake, 1).text_at("code") == "excluded"
+    expect study.exclude(fake).text_at("code") == "excluded"
+    expect study.admit(unused).int_at("generation") == 2
+  })
+}
+
+test "an exclusion frees a place in the tree, but not the code that was used" {
+  with_server(() => {
+    study = new_study(Limits { ..roomy, max_tree_percent: 2 })
+    seed = study.seed()
+    code = study.code_for(seed)
+    fake = study.admit(code).int_at("id")
+    expect study.issue(seed, 1).text_at("code") == "tree_full"
+
+    expect study.exclude(fake).status() == 204
+    expect study.admit(code).text_at("code") == "code_used"
+    expect study.issue(seed, 1).status() == 201
+  })
+}
+
+test "false responses elsewhere stop raising a tree's limit once they're excluded" {
+  with_server(() => {
+    study = new_study(Limits { ..roomy, planned_size: 1, max_tree_percent: 50 })
+    seeds = List.filled_by(4, _ => study.seed())
+    expect study.withdraw(study.code_for(seeds[0])).status() == 204
+    expect study.exclude(seeds[3]).status() == 204
+    expect study.issue(seeds[0], 1).text_at("code") == "tree_full"
   })
 }

@@ -105,3 +105,7 @@ pub fn Study.recruit(self, recruiter: Int, food: Str = "tacos") -> Int {
 pub fn Study.withdraw(self, code: Str) -> Reply {
   @researcher.client.delete("{@path}/codes/{code}")
 }
+
+pub fn Study.exclude(self, id: Int) -> Reply {
+  @post("/respondents/{id}/exclusion", `{"reason":"has no truck"}`)
+}
