@@ -131,5 +131,38 @@ pub Migrations is db.Schema {
         """,
     ),
     db_rules.on_delete("respondent_is_kept", "respondent", "false"),
+    // These repeat quota.stet's limits, for any write that doesn't ask it.
+    db_rules.on_insert(
+      "code_within_tree_share",
+      "code",
+      """
+        100 * (
+          (select count(*) from respondent
+            where study_id = new.study_id and seed_id = new.seed_id and excluded_because is null)
+          + (select count(*) from code
+            where study_id = new.study_id and seed_id = new.seed_id and status = 'open'))
+        <= (select max_tree_percent from study where id = new.study_id) * greatest(
+          (select planned_size from study where id = new.study_id),
+          (select count(*) from respondent
+            where study_id = new.study_id and excluded_because is null))
+        """,
+    ),
+    db_rules.on_insert(
+      "code_within_allowance",
+      "code",
+      """
+        (select count(*) from code
+          where study_id = new.study_id and holder_id = new.holder_id and status <> 'withdrawn')
+        <= (select codes_per_respondent from study where id = new.study_id)
+        """,
+    ),
+    db_rules.on_insert(
+      "code_within_budget",
+      "code",
+      """
+        (select count(*) from code where study_id = new.study_id and status <> 'withdrawn')
+        <= (select code_budget from study where id = new.study_id)
+        """,
+    ),
   ]
 }

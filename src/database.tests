@@ -1,0 +1,83 @@
+// These go around the routes, to show that the database keeps the rules by itself.
+import keys
+import sql
+import server/db { Db }
+import server/scenarios
+import server/test_db
+import ./quota { Limits }
+import ./scenes { new_study, roomy, with_server }
+
+with scenarios, Keys, keys.KeyChecks = scenes.test_keys()
+
+// Returns why the database refused the statement, or "saved".
+fn outcome(statement: Sql) -> Text {
+  with db.Pool = db.new_pool(), Db = test_db.of_scene() {
+    _ = db.execute(db.unchecked(statement)) catch e { return e.operator_message() }
+  }
+
+  "saved"
+}
+
+fn add_recruit(code: Str, recruiter: Int, seed: Int, generation: Int) -> Text {
+  outcome("""
+    with used as (update code set status = 'used' where code = {code} and status = 'open')
+    insert into respondent
+      (study_id, id, code, recruiter_id, seed_id, generation, answers, recorded_by)
+    values (1, (select max(id) + 1 from respondent), {code}, {recruiter}, {seed}, {generation},
+      array[0, 0], 1)
+    """)
+}
+
+fn add_code(holder: Int) -> Text {
+  outcome("""
+    insert into code (study_id, code, holder_id, seed_id, status)
+    values (1, 'AAAAA-AAAAA', {holder}, {holder}, 'open')
+    """)
+}
+
+test "the database admits one recruit for a code, directly below its holder" {
+  with_server(() => {
+    study = new_study()
+    (seed, other) = (study.seed(), study.seed())
+    (code, withdrawn) = (study.code_for(seed), study.code_for(seed))
+    _ = study.withdraw(withdrawn)
+
+    expect add_recruit(code, seed, seed, generation: 0).contains("follows_recruiter")
+    expect add_recruit(code, seed, seed, generation: 2).contains("follows_recruiter")
+    expect add_recruit(code, seed, other, generation: 1).contains("follows_recruiter")
+    expect add_recruit(code, other, other, generation: 1).contains("recruiter_held_code")
+    expect add_recruit(withdrawn, seed, seed, generation: 1).contains("used_code_has_recruit")
+    expect add_recruit(code, seed, seed, generation: 1) == "saved"
+    expect add_recruit(code, seed, seed, generation: 1).contains("code_admits_one")
+    expect outcome("update code set status = 'open' where status = 'withdrawn'")
+      .contains("code_closes_once")
+  })
+}
+
+test "the database keeps ancestry, and no excluded answers" {
+  with_server(() => {
+    study = new_study()
+    _ = study.seed()
+    expect outcome("update respondent set excluded_because = 'x'")
+      .contains("excluded_has_no_answers")
+    expect outcome(
+      "update respondent set excluded_because = 'x', answers = null, id = 9, seed_id = 9"
+    ).contains("only_exclusion_changes_respondent")
+    expect outcome("delete from respondent").contains("respondent_is_kept")
+  })
+}
+
+test "the database refuses a code past any limit" {
+  with_server(() => {
+    study = new_study(Limits { ..roomy, max_tree_percent: 2 })
+    seed = study.seed()
+    _ = study.code_for(seed)
+    expect add_code(seed).contains("code_within_tree_share")
+    _ = study.change_limits(`{"max_tree_percent":3,"codes_per_respondent":1}`)
+    expect add_code(seed).contains("code_within_allowance")
+    _ = study.change_limits(`{"codes_per_respondent":2,"code_budget":1}`)
+    expect add_code(seed).contains("code_within_budget")
+    _ = study.change_limits(`{"code_budget":2}`)
+    expect add_code(seed) == "saved"
+  })
+}
