@@ -1,5 +1,5 @@
 // Counts a study's respondents and codes, for the decisions in quota.stet.
-import sql
+import sql { Row }
 import server/db { Tx }
 import server/row
 import ./access { Member }
@@ -14,9 +14,13 @@ pub fn standing(edit tx: Tx, member: Member) -> Standing {
     """))
 }
 
-pub fn trees(member: Member) -> sql.Rows<Tree> {
+// A tree's depth is its last generation.
+pub data CountedTree is Row { tree: Tree, excluded: Size, depth: Size }
+
+pub fn trees(member: Member) -> sql.Rows<CountedTree> {
   """
     select seed_id, count(*) filter (where excluded_because is null) as size,
+      count(excluded_because) as excluded, max(generation) as depth,
       (select count(*) from {member.codes()}
         where code.seed_id = respondent.seed_id and status = 'open') as open_codes
     from {member.respondents()} group by seed_id

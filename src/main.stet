@@ -11,6 +11,7 @@ import server/http
 import ./access
 import ./accounts
 import ./database
+import ./trees
 import ./codes
 import ./respondents
 import ./team
@@ -22,6 +23,7 @@ fn add_routes(edit router: http.Router<Text>) {
   team.add_routes(edit router)
   respondents.add_routes(edit router)
   codes.add_routes(edit router)
+  trees.add_routes(edit router)
   router.health("/healthz", () => true)
 }
 

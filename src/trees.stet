@@ -1,0 +1,60 @@
+// Shows analysts the recruitment trees.
+import error
+import json { Json }
+import server/db { Tx }
+import server/http
+import server/verbs { Verbs }
+import ./access { Analyst }
+import ./analysis/lineage { Node }
+import ./analysis/shares { Share, share }
+import ./census { CountedTree }
+
+pub fn add_routes(edit router: http.Router<Text>) {
+  router.query("GET /studies/:study/trees", list_trees)
+  router.query("GET /studies/:study/trees/:seed", show_tree)
+}
+
+data Forest { sample_size: Int, permitted_tree_size: Int, codes_left: Int, trees: List<Summary> }
+Forest is Json
+
+data Summary {
+  seed_id: Int,
+  size: Int,
+  excluded: Int,
+  depth: Int,
+  share: Share?,  // Of the sample so far.
+  open_codes: Int,
+  room: Int,  // How many more codes its share permits.
+}
+
+Summary is Json { writes_null = true }
+
+fn list_trees(analyst: Analyst, edit tx: Tx) -> Forest {
+  standing = census.standing(edit tx, analyst.member)
+  trees = tx.all<CountedTree>("select * from {census.trees(analyst.member)} order by seed_id")
+  Forest {
+    sample_size: standing.sample_size,
+    permitted_tree_size: standing.permitted_tree_size(),
+    codes_left: standing.codes_left(),
+    trees: trees.map(counted => Summary {
+      seed_id: counted.tree.seed_id,
+      size: counted.tree.size,
+      excluded: counted.excluded,
+      depth: counted.depth,
+      share: share(counted.tree.size, standing.sample_size),
+      open_codes: counted.tree.open_codes,
+      room: standing.room_in(counted.tree),
+    }),
+  }
+}
+
+data Outline is Json { respondents: List<Node> }
+
+fn show_tree(analyst: Analyst, edit tx: Tx, seed: Int) -> Outline {
+  nodes = tx.all<Node>("""
+    select id, recruiter_id, generation, excluded_because is not null as is_excluded
+    from {analyst.member.respondents()} where seed_id = {seed} order by id
+    """)
+  if nodes.is_empty() { fail error.not_found("there's no such seed") }
+  Outline { respondents: lineage.outline(nodes) }
+}
