@@ -1,0 +1,105 @@
+// Shares out codes, so that the smallest trees catch up and their chains get longer.
+import ../quota { Holder, Standing, Tree }
+
+// A tree and its respondents, with those who should get codes first at the front.
+pub data Branches { tree: Tree, holders: List<Holder> }
+
+// Returns how many of `codes` each holder should get, in a list for each tree.
+pub fn allocate(standing: Standing, forest: [Branches], codes: Size) -> List<List<Size>> {
+  claim result.size == forest.size
+  claim result.sum(grants => grants.sum()) <= min(codes, standing.codes_left())
+  claim every i in 0..forest.size { fits(standing, forest[i], result[i]) }
+
+  demands = forest.map(branches => Demand {
+    size: branches.tree.potential_size(),
+    room: min(standing.room_in(branches.tree), allowances(standing, branches).sum()),
+  })
+
+  portions = level_up(demands, min(codes, standing.codes_left()))
+
+  var planned = List<List<Size>>()
+  for i, branches in forest {
+    invariant planned.size == i
+    invariant planned.sum(grants => grants.sum()) <= portions[..i].sum()
+    invariant every j in 0..i { fits(standing, forest[j], planned[j]) }
+
+    planned.push(fill_in_order(allowances(standing, branches), portions[i]))
+  }
+
+  planned
+}
+
+// Neither the tree nor anyone in it is granted more than they may have.
+spec fn fits(standing: Standing, branches: Branches, grants: [Size]) -> Bool {
+  grants.size == branches.holders.size
+    and grants.sum() <= standing.room_in(branches.tree)
+    and every i in 0..grants.size { grants[i] <= standing.allowance_left(branches.holders[i]) }
+}
+
+fn allowances(standing: Standing, branches: Branches) -> List<Size> {
+  branches.holders.map(holder => standing.allowance_left(holder))
+}
+
+fn fill_in_order(capacities: [Size], codes: Size) -> List<Size> {
+  claim result.size == capacities.size and result.sum() == min(codes, capacities.sum())
+  claim every i in 0..capacities.size { result[i] <= capacities[i] }
+
+  var given = List<Size>(), left = codes
+  for at, capacity in capacities {
+    invariant given.size == at and given.sum() + left == codes
+    invariant given.sum() == min(codes, capacities[..at].sum())
+    invariant every i in 0..at { given[i] <= capacities[i] }
+
+    portion = min(capacity, left)
+    given.push(portion)
+    left -= portion
+  }
+
+  given
+}
+
+// How large a tree is already, and how many more codes it can take.
+data Demand { size: Size, room: Size }
+
+fn Demand.codes_to_reach(self, level: Int) -> Size { min(max(level - @size, 0), @room) }
+
+// Has the same result as giving each code in turn to the smallest tree that has room, or the first
+// of those in a tie.
+fn level_up(demands: [Demand], codes: Size) -> List<Size> {
+  claim result.size == demands.size and result.sum() <= codes
+  claim every i in 0..demands.size { result[i] <= demands[i].room }
+
+  level = highest_level(demands, codes)
+  var given = List<Size>(), spare = codes - demands.sum(demand => demand.codes_to_reach(level))
+  for at, demand in demands {
+    invariant given.size == at and spare >= 0
+    invariant given.sum() + spare + demands[at..].sum(each => each.codes_to_reach(level)) == codes
+    invariant every i in 0..at { given[i] <= demands[i].room }
+
+    due = demand.codes_to_reach(level)
+    extra = min(demand.codes_to_reach(level + 1) - due, spare)
+    given.push(due + extra)
+    spare -= extra
+  }
+
+  given
+}
+
+// Returns the largest size that `codes` can bring every tree up to, as far as each has room.
+fn highest_level(demands: [Demand], codes: Size) -> Int {
+  claim demands.sum(demand => demand.codes_to_reach(result)) <= codes
+
+  var low = 0, high = demands.map(demand => demand.size + demand.room).max() else 0
+  while low < high {
+    invariant demands.sum(demand => demand.codes_to_reach(low)) <= codes
+
+    middle = high - (high - low) / 2
+    if demands.sum(demand => demand.codes_to_reach(middle)) <= codes {
+      low = middle
+    } else {
+      high = middle - 1
+    }
+  }
+
+  low
+}
