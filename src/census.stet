@@ -31,11 +31,19 @@ pub fn tree(edit tx: Tx, member: Member, seed_id: Int) -> Tree? {
   tx.one<Tree>("select * from {trees(member).where("seed_id = {seed_id}")}")
 }
 
-pub fn holders(member: Member) -> sql.Rows<Holder> {
+pub data Candidate is Row { holder: Holder, generation: Size, has_withdrawn_code: Bool }
+
+pub fn candidates(member: Member) -> sql.Rows<Candidate> {
   """
-    select id, seed_id, excluded_because is not null as is_excluded,
+    select id, seed_id, generation, excluded_because is not null as is_excluded,
       (select count(*) from {member.codes()}
-        where holder_id = respondent.id and status <> 'withdrawn') as codes_spent
+        where holder_id = respondent.id and status <> 'withdrawn') as codes_spent,
+      exists (select 1 from {member.codes()}
+        where holder_id = respondent.id and status = 'withdrawn') as has_withdrawn_code
     from {member.respondents()}
     """
+}
+
+pub fn holder(edit tx: Tx, member: Member, id: Int) -> Holder? {
+  tx.find<Holder>(candidates(member), id)
 }

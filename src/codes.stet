@@ -35,7 +35,7 @@ Issued is row_ids.Searchable { skip codes }
 
 // Issues all of the codes that are asked for, or none.
 fn issue_codes(worker: Fieldworker, edit tx: Tx, id: Int, wanted: Wanted) -> Created<Issued> {
-  holder = error.found(tx.find<Holder>(census.holders(worker.member), id))
+  holder = error.found(census.holder(edit tx, worker.member, id))
   tree = row.required(census.tree(edit tx, worker.member, holder.seed_id))
   standing = census.standing(edit tx, worker.member)
   if standing.refusal(tree, holder, wanted.count) is some(reason) { fail refused(reason) }

@@ -11,6 +11,7 @@ import server/http
 import ./access
 import ./accounts
 import ./database
+import ./code_plan
 import ./trees
 import ./codes
 import ./respondents
@@ -24,6 +25,7 @@ fn add_routes(edit router: http.Router<Text>) {
   respondents.add_routes(edit router)
   codes.add_routes(edit router)
   trees.add_routes(edit router)
+  code_plan.add_routes(edit router)
   router.health("/healthz", () => true)
 }
 

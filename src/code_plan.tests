@@ -1,0 +1,44 @@
+import keys
+import server/scenarios
+import ./quota { Limits }
+import ./scenes { Study, new_study, roomy, with_server }
+
+with scenarios, Keys, keys.KeyChecks = scenes.test_keys()
+
+// Returns each grant's respondent and number of codes.
+fn planned(study: Study, query: Str = "") -> List<(Int, Int)> {
+  plan = json.decode<Plan>(study.get("/code-plan{query}").body)
+  plan.grants.map(grant => (grant.respondent_id, grant.codes))
+}
+
+test "the next codes go to the smaller tree, and to the end of its chain" {
+  with_server(() => {
+    study = new_study()
+    expect planned(study).is_empty()
+
+    (large, small) = (study.seed(), study.seed())
+    large_tip = study.recruit(study.recruit(large))
+    for _ in 0..2 { _ = study.recruit(large) }
+    small_tip = study.recruit(small)
+    expect planned(study, "?codes=3") == [(small_tip, 3)]
+    expect planned(study, "?codes=5") == [(large_tip, 1), (small_tip, 3), (small, 1)]
+
+    _ = study.withdraw(study.code_for(small_tip))
+    expect planned(study, "?codes=3") == [(small, 2), (small_tip, 1)]
+  })
+}
+
+test "a plan can be followed to the end, and then nobody can have another code" {
+  with_server(() => {
+    study = new_study(Limits { ..roomy, max_tree_percent: 5, code_budget: each(7, 100) })
+    first = study.seed()
+    _ = study.exclude(study.recruit(study.recruit(first)))
+    _ = study.issue(study.seed(), 2)
+    _ = study.exclude(study.seed())
+
+    expect not planned(study).is_empty()
+    for (id, codes) in planned(study) { expect study.issue(id, codes).status() == 201 }
+    expect planned(study).is_empty()
+    for id in 1..=5 { expect study.issue(id, 1).status() == 409 }
+  })
+}
