@@ -11,6 +11,7 @@ import server/http
 import ./access
 import ./accounts
 import ./database
+import ./reports
 import ./code_plan
 import ./trees
 import ./codes
@@ -26,6 +27,7 @@ fn add_routes(edit router: http.Router<Text>) {
   codes.add_routes(edit router)
   trees.add_routes(edit router)
   code_plan.add_routes(edit router)
+  reports.add_routes(edit router)
   router.health("/healthz", () => true)
 }
 

@@ -1,0 +1,35 @@
+// Shows analysts what the answers say about the recruitment.
+import error
+import server/db { Tx }
+import server/http
+import server/verbs { Verbs }
+import ./access { Analyst }
+import ./analysis/homophily { Homophily }
+import ./analysis/sample { Interview, Observation }
+import ./studies
+
+pub fn add_routes(edit router: http.Router<Text>) {
+  router.query("GET /studies/:study/questions/:key/homophily", show_homophily)
+}
+
+fn interviews(edit tx: Tx, analyst: Analyst) -> List<Interview> {
+  tx.all<Interview>("""
+    select id, seed_id, recruiter_id, generation, answers from {analyst.member.respondents()}
+    where answers is not null order by id
+    """)
+}
+
+// Returns a question's choices, and the answers to it.
+fn results(edit tx: Tx, analyst: Analyst, key: Str) -> (List<Text>, List<Observation>) {
+  questions = studies.list_questions(analyst.member, edit tx)
+  at = error.found(questions.find_where(question => question.key == key))
+  (
+    questions[at].choices.map(label => Text(label)),
+    sample.observe(interviews(edit tx, analyst), at),
+  )
+}
+
+fn show_homophily(analyst: Analyst, edit tx: Tx, key: Str) -> Homophily {
+  (choices, observations) = results(edit tx, analyst, key)
+  homophily.measure(choices, observations)
+}

@@ -1,0 +1,33 @@
+import keys
+import server/scenarios
+import ./scenes { new_study, with_server }
+
+with scenarios, Keys, keys.KeyChecks = scenes.test_keys()
+
+test "an excluded respondent is in no pair, and their recruiter doesn't stand in for them" {
+  with_server(() => {
+    study = new_study()
+    seed = study.seed("tacos")
+    fake = study.recruit(seed, "curry")
+    _ = study.recruit(study.recruit(fake, "curry"), "tacos")
+    _ = study.recruit(seed, "tacos")
+
+    before = study.get("/questions/food/homophily")
+    expect before.json_at("groups.0.recruited") == "[1,1]"
+    expect before.json_at("groups.1.recruited") == "[1,1]"
+
+    _ = study.exclude(fake)
+    after = study.get("/questions/food/homophily")
+    expect after.json_at("groups.0.recruited") == "[1,0]"
+    expect after.json_at("groups.1.recruited") == "[1,0]"
+  })
+}
+
+test "a question that everyone skipped has no pairs, and an unknown one isn't found" {
+  with_server(() => {
+    study = new_study()
+    _ = study.recruit(study.seed())
+    expect study.get("/questions/permit/homophily").int_at("overall.pairs") == 0
+    expect study.get("/questions/age/homophily").status() == 404
+  })
+}
