@@ -4,12 +4,14 @@ import server/db { Tx }
 import server/http
 import server/verbs { Verbs }
 import ./access { Analyst }
+import ./analysis/generations { Trend }
 import ./analysis/homophily { Homophily }
 import ./analysis/sample { Interview, Observation }
 import ./studies
 
 pub fn add_routes(edit router: http.Router<Text>) {
   router.query("GET /studies/:study/questions/:key/homophily", show_homophily)
+  router.query("GET /studies/:study/questions/:key/generations", show_generations)
 }
 
 fn interviews(edit tx: Tx, analyst: Analyst) -> List<Interview> {
@@ -32,4 +34,9 @@ fn results(edit tx: Tx, analyst: Analyst, key: Str) -> (List<Text>, List<Observa
 fn show_homophily(analyst: Analyst, edit tx: Tx, key: Str) -> Homophily {
   (choices, observations) = results(edit tx, analyst, key)
   homophily.measure(choices, observations)
+}
+
+fn show_generations(analyst: Analyst, edit tx: Tx, key: Str) -> Trend {
+  (choices, observations) = results(edit tx, analyst, key)
+  generations.track(choices, observations)
 }

@@ -31,3 +31,16 @@ test "a question that everyone skipped has no pairs, and an unknown one isn't fo
     expect study.get("/questions/age/homophily").status() == 404
   })
 }
+
+test "an excluded response leaves its generation, and its recruits stay in theirs" {
+  with_server(() => {
+    study = new_study()
+    fake = study.recruit(study.seed("tacos"), "tacos")
+    _ = study.recruit(fake, "curry")
+    _ = study.exclude(fake)
+
+    trend = study.get("/questions/food/generations")
+    expect trend.int_at("generations.size") == 2 and trend.int_at("generations.1.generation") == 2
+    expect trend.json_at("generations.1.cumulative_shares") == "[0.5000,0.5000]"
+  })
+}

@@ -35,3 +35,20 @@ pub fn observe(interviews: [Interview], question: Size) -> List<Observation> {
     },
   })
 }
+
+// Counts how many made each of the `choices`.
+pub fn tally(choices: Size, observations: [Observation]) -> List<Int> {
+  var counts = List.filled(choices, 0)
+  for observation in observations { counts[observation.choice] += 1 }
+  counts
+}
+
+// Returns a tally for each value of `key` that has answers, from the lowest to the highest.
+pub fn tally_by(
+  choices: Size,
+  observations: [Observation],
+  key: fn(Observation) -> Int,
+) -> List<(Int, List<Int>)> {
+  groups = observations.group_by(key)
+  groups.map((value, group) => (value, tally(choices, group))).sorted_by(entry => entry.0)
+}

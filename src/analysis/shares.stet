@@ -12,3 +12,21 @@ pub fn share(part: Int, whole: Int) -> Share? {
 
 expect share(2, 3) == some(0.6667)
 expect share(0, 0) is none
+
+// Two results are taken to agree if no choice's share differs by more than this.
+pub const tolerance: Share = 0.05
+
+// Returns each choice's share of `counts`, which has at least one answer in it.
+pub fn shares_of(counts: [Int]) -> List<Share> {
+  total = counts.sum()
+  counts.map(count => share(count, total) else panic("there's an answer"))
+}
+
+// Returns the largest difference in any one choice's share.
+pub fn distance(a: [Share], b: [Share]) -> Share {
+  var largest: Share = 0
+  for choice, share_in_a in a { largest = max(largest, (share_in_a - b[choice]).abs()) }
+  largest
+}
+
+expect distance(shares_of([1, 1, 2]), shares_of([3, 1, 1])) == 0.35

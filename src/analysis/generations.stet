@@ -1,0 +1,53 @@
+// Tracks how a result changes as each generation joins the sample.
+import json { Json }
+import ./sample { Observation }
+import ./shares { Share, distance, shares_of, tolerance }
+
+// Each list has an item for each choice.
+pub data Generation is Json {
+  generation: Int,
+  counts: List<Int>,
+  shares: List<Share>,
+  cumulative_shares: List<Share>,  // Of this generation and all before it.
+  gap: Share,                      // How far those are from the whole sample's.
+}
+
+pub data Trend {
+  choices: List<Text>,
+  generations: List<Generation>,  // Only those that have answers.
+  settled_at: Int?,
+}
+
+pub Trend is Json { writes_null = true }
+
+pub fn track(choices: [Text], observations: [Observation]) -> Trend {
+  if observations.is_empty() { return Trend { choices, generations: [], settled_at: none } }
+
+  whole = shares_of(sample.tally(choices.size, observations))
+  var so_far = List.filled(choices.size, 0), generations = List<Generation>()
+  for (generation, counts) in sample.tally_by(choices.size, observations, each => each.generation) {
+    for choice, count in counts { so_far[choice] += count }
+    cumulative_shares = shares_of(so_far)
+    gap = distance(cumulative_shares, whole)
+    generations.push(Generation {
+      generation,
+      shares: shares_of(counts),
+      counts,
+      cumulative_shares,
+      gap,
+    })
+  }
+
+  Trend { choices, settled_at: settled_at(generations), generations }
+}
+
+// Returns the generation from which the result has stayed close to what it is now. The last
+// generation always agrees with the whole, and a few stragglers can't move it. So this is none
+// unless a quarter of the answers came later, and had the chance to change it.
+fn settled_at(generations: [Generation]) -> Int? {
+  first = (generations.find_last_where(each => each.gap > tolerance) else -1) + 1
+  later = answers_in(generations[first + 1..])
+  if later * 4 >= answers_in(generations) { generations[first].generation } else { none }
+}
+
+fn answers_in(generations: [Generation]) -> Int { generations.sum(each => each.counts.sum()) }
