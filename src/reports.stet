@@ -6,12 +6,14 @@ import server/verbs { Verbs }
 import ./access { Analyst }
 import ./analysis/generations { Trend }
 import ./analysis/homophily { Homophily }
+import ./analysis/influence { Influence }
 import ./analysis/sample { Interview, Observation }
 import ./studies
 
 pub fn add_routes(edit router: http.Router<Text>) {
   router.query("GET /studies/:study/questions/:key/homophily", show_homophily)
   router.query("GET /studies/:study/questions/:key/generations", show_generations)
+  router.query("GET /studies/:study/questions/:key/influence", show_influence)
 }
 
 fn interviews(edit tx: Tx, analyst: Analyst) -> List<Interview> {
@@ -39,4 +41,9 @@ fn show_homophily(analyst: Analyst, edit tx: Tx, key: Str) -> Homophily {
 fn show_generations(analyst: Analyst, edit tx: Tx, key: Str) -> Trend {
   (choices, observations) = results(edit tx, analyst, key)
   generations.track(choices, observations)
+}
+
+fn show_influence(analyst: Analyst, edit tx: Tx, key: Str) -> Influence {
+  (choices, observations) = results(edit tx, analyst, key)
+  influence.weigh(choices, observations)
 }

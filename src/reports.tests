@@ -44,3 +44,16 @@ test "an excluded response leaves its generation, and its recruits stay in their
     expect trend.json_at("generations.1.cumulative_shares") == "[0.5000,0.5000]"
   })
 }
+
+test "an excluded seed still names the tree that dominates" {
+  with_server(() => {
+    study = new_study()
+    _ = study.seed("tacos")
+    fake = study.seed("tacos")
+    _ = study.recruit(study.recruit(fake, "curry"), "curry")
+    _ = study.exclude(fake)
+
+    found = study.get("/questions/food/influence")
+    expect found.json_at("counts") == "[1,2]" and found.int_at("dominant_seed_id") == fake
+  })
+}

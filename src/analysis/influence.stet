@@ -1,0 +1,70 @@
+// Finds which seed dominates a result, by working it out again without each one's tree.
+import json { Json }
+import ./sample { Observation }
+import ./shares { Share, distance, share, shares_of, tolerance }
+
+pub data Contribution {
+  seed_id: Int,
+  counts: List<Int>,
+  share_of_answers: Share,
+
+  // The result without this tree, and how far that is from the whole sample's. They're none if no
+  // other tree has an answer.
+  shares_without: List<Share>?,
+  shift: Share?,
+}
+
+pub Contribution is Json { writes_null = true }
+
+pub data Influence {
+  choices: List<Text>,
+  counts: List<Int>,
+  shares: List<Share>?,
+  dominant_seed_id: Int?,
+  trees: List<Contribution>,  // Only those that have answers.
+}
+
+pub Influence is Json { writes_null = true }
+
+pub fn weigh(choices: [Text], observations: [Observation]) -> Influence {
+  counts = sample.tally(choices.size, observations)
+  by_seed = sample.tally_by(choices.size, observations, each => each.seed_id)
+  trees = by_seed.map(((seed_id, own)) => contribution(seed_id, own, counts))
+  Influence {
+    choices,
+    shares: if observations.is_empty() { none } else { shares_of(counts) },
+    counts,
+    dominant_seed_id: dominant_seed(trees, observations.size),
+    trees,
+  }
+}
+
+fn contribution(seed_id: Int, own: [Int], whole: [Int]) -> Contribution {
+  others = List.filled_by(whole.size, choice => whole[choice] - own[choice])
+  shares_without = if others.sum() > 0 { some(shares_of(others)) } else { none }
+  Contribution {
+    seed_id,
+    counts: own,
+    share_of_answers: share(own.sum(), whole.sum()) else panic("a listed tree has answers"),
+    shift: shares_without.map(without => distance(without, shares_of(whole))),
+    shares_without,
+  }
+}
+
+// A tree dominates if it gave most of the answers. Failing that, the one whose removal would move
+// the result furthest does, if that's by more than the tolerance.
+fn dominant_seed(trees: [Contribution], answers: Int) -> Int? {
+  if trees.first_where(tree => tree.counts.sum() * 2 > answers) is some(majority) {
+    return majority.seed_id
+  }
+
+  var dominant: Int? = none, furthest = tolerance
+  for tree in trees {
+    if tree.shift is some(shift) and shift > furthest {
+      dominant = tree.seed_id
+      furthest = shift
+    }
+  }
+
+  dominant
+}
