@@ -19,6 +19,8 @@ type Choices = List<Label>
 
 pub data Question is Json, Row { key: Key, prompt: Prompt, choices: Choices }
 
+pub fn Question.labels(self) -> List<Text> { @choices.map(label => Text(label)) }
+
 pub type Questions = List<Question>
   where 1 <= it.size <= max_questions and has_distinct_keys(it),
     "must be 1 to 50 questions with different keys"

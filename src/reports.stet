@@ -8,12 +8,15 @@ import ./analysis/generations { Trend }
 import ./analysis/homophily { Homophily }
 import ./analysis/influence { Influence }
 import ./analysis/sample { Interview, Observation }
+import ./analysis/spread { Spread }
+import ./census
 import ./studies
 
 pub fn add_routes(edit router: http.Router<Text>) {
   router.query("GET /studies/:study/questions/:key/homophily", show_homophily)
   router.query("GET /studies/:study/questions/:key/generations", show_generations)
   router.query("GET /studies/:study/questions/:key/influence", show_influence)
+  router.read("GET /studies/:study/spread", show_spread)
 }
 
 fn interviews(edit tx: Tx, analyst: Analyst) -> List<Interview> {
@@ -27,10 +30,7 @@ fn interviews(edit tx: Tx, analyst: Analyst) -> List<Interview> {
 fn results(edit tx: Tx, analyst: Analyst, key: Str) -> (List<Text>, List<Observation>) {
   questions = studies.list_questions(analyst.member, edit tx)
   at = error.found(questions.find_where(question => question.key == key))
-  (
-    questions[at].choices.map(label => Text(label)),
-    sample.observe(interviews(edit tx, analyst), at),
-  )
+  (questions[at].labels(), sample.observe(interviews(edit tx, analyst), at))
 }
 
 fn show_homophily(analyst: Analyst, edit tx: Tx, key: Str) -> Homophily {
@@ -46,4 +46,16 @@ fn show_generations(analyst: Analyst, edit tx: Tx, key: Str) -> Trend {
 fn show_influence(analyst: Analyst, edit tx: Tx, key: Str) -> Influence {
   (choices, observations) = results(edit tx, analyst, key)
   influence.weigh(choices, observations)
+}
+
+// This goes through every question, so it gives its connection back before it does the work.
+fn show_spread(analyst: Analyst, request: http.Request) -> Spread {
+  (questions, included, limits) = db.snapshot(
+    tx => (
+      studies.list_questions(analyst.member, edit tx),
+      interviews(edit tx, analyst),
+      census.standing(edit tx, analyst.member).limits,
+    )
+  )
+  request.compute(() => spread.judge(questions, included, limits.max_tree_percent))
 }

@@ -57,3 +57,24 @@ test "an excluded seed still names the tree that dominates" {
     expect found.json_at("counts") == "[1,2]" and found.int_at("dominant_seed_id") == fake
   })
 }
+
+test "a survey has spread once its chains are long, and its trees agree" {
+  with_server(() => {
+    study = new_study()
+    expect study.get("/spread").json_at("has_spread") == "false"
+
+    for _ in 0..2 {
+      var last = study.post("/seeds", `{"answers":{"food":"tacos","permit":"yes"}}`).int_at("id")
+      for _ in 0..5 {
+        body = `{"code":"CODE","answers":{"food":"tacos","permit":"yes"}}`
+        last = study.post("/respondents", body.replace("CODE", study.code_for(last))).int_at("id")
+      }
+    }
+
+    expect study.get("/spread").json_at("has_spread") == "true"
+    _ = study.exclude(12)
+    found = study.get("/spread")
+    expect found.json_at("concerns") == `["near_seeds","dominated"]`
+    expect found.int_at("questions.1.dominant_seed_id") == 1
+  })
+}

@@ -1,0 +1,78 @@
+// Judges whether a survey has spread beyond the circles of the people it started with.
+import json { Json }
+import ../questionnaire { Question }
+import ../quota { Percent }
+import ./generations
+import ./homophily
+import ./influence
+import ./sample { Interview }
+import ./shares { Share, share }
+
+// A seed's circle is their friends, and their friends' friends.
+const last_generation_in_circle = 2
+
+// Above this, recruitment hardly crosses from one group to another.
+const max_homophily: Share = 0.7
+
+pub type Concern =
+  | near_seeds      // Under half of the sample is outside the seeds' circles.
+  | oversized_tree  // A tree has more than its permitted share of the sample so far.
+  | unsettled       // A result is still moving from one generation to the next.
+  | dominated       // A result depends on one seed.
+  | closed_groups   // People mostly invite those who answer as they do.
+
+pub data Finding { key: Text, settled_at: Int?, dominant_seed_id: Int?, homophily: Share? }
+pub Finding is Json { writes_null = true }
+
+pub data Spread {
+  has_spread: Bool,
+  concerns: List<Concern>,
+  sample_size: Int,
+  share_beyond_circles: Share?,
+  oversized_trees: List<Int>,
+  questions: List<Finding>,
+}
+
+pub Spread is Json { writes_null = true }
+
+pub fn judge(questions: [Question], interviews: [Interview], max_tree_percent: Percent) -> Spread {
+  beyond = interviews.count(interview => interview.generation > last_generation_in_circle)
+  oversized_trees = oversized(interviews, max_tree_percent)
+  findings = List.filled_by(questions.size, at => examine(questions[at], at, interviews))
+
+  concerns = Concern.all.filter(concern => match concern {
+    :near_seeds => beyond == 0 or beyond * 2 < interviews.size
+    :oversized_tree => not oversized_trees.is_empty()
+    :unsettled => findings.any(finding => finding.settled_at is none)
+    :dominated => findings.any(finding => finding.dominant_seed_id is not none)
+    :closed_groups =>
+      findings.any(finding => { finding.homophily is some(index) and index > max_homophily })
+  })
+
+  Spread {
+    has_spread: concerns.is_empty(),
+    concerns,
+    sample_size: interviews.size,
+    share_beyond_circles: share(beyond, interviews.size),
+    oversized_trees,
+    questions: findings,
+  }
+}
+
+// Codes are rationed by the planned size, so a tree can be oversized until the others catch up.
+fn oversized(interviews: [Interview], max_tree_percent: Percent) -> List<Int> {
+  var sizes = Map<Int, Int>()
+  for interview in interviews { sizes.increment(interview.seed_id) }
+  sizes.retain((_, size) => size * 100 > max_tree_percent * interviews.size)
+  sizes.keys().sorted()
+}
+
+fn examine(question: Question, at: Size, interviews: [Interview]) -> Finding {
+  (choices, observations) = (question.labels(), sample.observe(interviews, at))
+  Finding {
+    key: question.key,
+    settled_at: generations.track(choices, observations).settled_at,
+    dominant_seed_id: influence.weigh(choices, observations).dominant_seed_id,
+    homophily: homophily.measure(choices, observations).overall.index,
+  }
+}
