@@ -12,8 +12,8 @@ pub fn add_routes(edit router: http.Router<Text>) {
   router.query("GET /studies/:study/code-plan", show_plan)
 }
 
-// `codes` plans just the next batch, which leaves some for people who haven't been recruited yet.
-data Wanted is http.Query { codes: Budget? = none }
+// `count` plans just the next batch, which leaves some for people who haven't been recruited yet.
+data Wanted is http.Query { count: Budget? = none }
 
 data Plan is Json { codes_left: Int, codes_planned: Int, grants: List<Grant> }
 data Grant is Json { seed_id: Int, respondent_id: Int, generation: Int, codes: Int }
@@ -22,7 +22,7 @@ fn show_plan(analyst: Analyst, edit tx: Tx, wanted: Wanted) -> Plan {
   standing = census.standing(edit tx, analyst.member)
   trees = tx.all<Tree>("select * from {census.trees(analyst.member)} order by seed_id")
   candidates = tx.all<Candidate>("select * from {census.candidates(analyst.member)}")
-  grants = plan(standing, trees, candidates, wanted.codes else standing.codes_left())
+  grants = plan(standing, trees, candidates, wanted.count else standing.codes_left())
   Plan {
     codes_left: standing.codes_left(),
     codes_planned: grants.sum(grant => grant.codes),

@@ -20,11 +20,11 @@ test "the next codes go to the smaller tree, and to the end of its chain" {
     large_tip = study.recruit(study.recruit(large))
     for _ in 0..2 { _ = study.recruit(large) }
     small_tip = study.recruit(small)
-    expect planned(study, "?codes=3") == [(small_tip, 3)]
-    expect planned(study, "?codes=5") == [(large_tip, 1), (small_tip, 3), (small, 1)]
+    expect planned(study, "?count=3") == [(small_tip, 3)]
+    expect planned(study, "?count=5") == [(large_tip, 1), (small_tip, 3), (small, 1)]
 
     _ = study.withdraw(study.code_for(small_tip))
-    expect planned(study, "?codes=3") == [(small, 2), (small_tip, 1)]
+    expect planned(study, "?count=3") == [(small, 2), (small_tip, 1)]
   })
 }
 
