@@ -1,0 +1,49 @@
+#!/usr/bin/env python3
+"""Runs a survey through two copies of the server at once, then kills both and checks the result."""
+import random
+from collections import Counter
+from concurrent.futures import ThreadPoolExecutor
+
+from service import PORT, call, must, new_study, running
+
+FOODS = ["tacos", "curry"]
+QUESTIONS = [{"key": "food", "prompt": "What do you sell?", "choices": FOODS}]
+rng = random.Random(1)
+
+
+def race(requests):
+    """Sends each (path, body) to both copies at once, and returns the replies that succeeded."""
+    sent = [(path, body, port) for path, body in requests for port in (PORT, PORT + 1)]
+    with ThreadPoolExecutor(12) as pool:
+        replies = list(pool.map(lambda each: call(token, "POST", study + each[0], *each[1:]), sent))
+    assert all(status in (201, 409) for status, _ in replies), replies
+    return [reply for status, reply in replies if status == 201]
+
+
+with running(PORT), running(PORT + 1):
+    token, study = new_study(
+        QUESTIONS, planned_size=300, max_tree_percent=20, codes_per_respondent=2, code_budget=1000
+    )
+    wave = [must(token, "POST", study + "/seeds", {"answers": {"food": "tacos"}}) for _ in range(5)]
+    everyone = list(wave)
+    while wave:
+        issued = race((f"/respondents/{person['id']}/codes", {"count": 2}) for person in wave)
+        issued += race((f"/respondents/{person['id']}/codes", {"count": 1}) for person in wave)
+        codes = [code for reply in issued for code in reply["codes"]]
+        assert len(codes) <= 2 * len(wave)
+        wave = race(
+            ("/respondents", {"code": code, "answers": {"food": rng.choice(FOODS)}}) for code in codes
+        )
+        assert len(wave) == len(codes), "each code admits one respondent"
+        everyone += wave
+
+by_id = {person["id"]: person for person in everyone}
+assert Counter(person["seed_id"] for person in everyone) == {seed: 60 for seed in range(1, 6)}
+for person in everyone[5:]:
+    assert person["generation"] == by_id[person["recruiter_id"]]["generation"] + 1
+
+with running():
+    assert [tree["size"] for tree in must(token, "GET", study + "/trees")["trees"]] == [60] * 5
+    assert must(token, "GET", study + "/code-plan")["grants"] == []
+    assert must(token, "GET", study + "/questions/food/homophily")["overall"]["pairs"] == 295
+    assert must(token, "GET", study + "/spread")["sample_size"] == 300
