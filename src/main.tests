@@ -1,28 +1,35 @@
 // These tests find each route by themselves, including any that's added later.
+import json
 import keys
 import server/access_test { Customer }
 import server/request_search { Seed }
 import server/scenarios
+import ./questionnaire { Question }
 import ./scenes { Study, with_server }
 
 with scenarios, Keys, keys.KeyChecks = scenes.test_keys()
 
 fn set_up_study(name: Str) -> Customer {
+  // A leak is recognized by the name, so the reports have to show it.
+  named = Question { key: name, prompt: "Who?", choices: ["{name} one", "{name} two"] }
+  answers = Map.of_pairs([("food", "curry"), (copy name, "{name} one")])
+
   // The founder is the one who leaves. Anyone else would be hired again when the set-up is
   // replayed.
-  founded = scenes.new_study(name: "{name} founder")
+  founded = scenes.new_study(name: "{name} founder", questions: scenes.truck_questions + [named])
   founder = founded.researcher
   study = Study { ..copy founded, researcher: founded.hire(name, :researcher) }
   interviewer = study.hire("{name} interviewer", :interviewer).client
   analyst = study.hire("{name} analyst", :analyst).client
 
-  seed = study.seed()
-  _ = study.recruit(seed, "curry")
+  seed = study.post("/seeds", json.object().put("answers", answers).finish()).int_at("id")
+  recruit = json.object().put("code", study.code_for(seed)).put("answers", answers).finish()
+  _ = study.post("/respondents", recruit)
   _ = study.exclude(study.recruit(seed))
   _ = study.withdraw(study.code_for(study.seed()))
   _ = study.get("/codes/{study.code_for(seed)}")
   for report in ["homophily", "generations", "influence"] {
-    _ = study.get("/questions/food/{report}")
+    _ = study.get("/questions/{name}/{report}")
   }
 
   researcher = study.researcher.client

@@ -46,16 +46,25 @@ pub const truck_questions: List<Question> = [
   Question { key: "permit", prompt: "Do you have a permit?", choices: ["yes", "no"] },
 ]
 
-pub fn study_json(name: Str, limits: Limits = roomy) -> Text {
-  json.object().put("name", name).put("limits", limits).put("questions", truck_questions).finish()
+pub fn study_json(
+  name: Str,
+  limits: Limits = roomy,
+  questions: [Question] = truck_questions,
+) -> Text {
+  json.object().put("name", name).put("limits", limits).put("questions", questions).finish()
 }
 
 // A study, and the researcher who made it.
 pub data Study { id: Int, path: Text, researcher: Account }
 
-pub fn new_study(limits: Limits = roomy, name: Str = "rita") -> Study {
+pub fn new_study(
+  limits: Limits = roomy,
+  name: Str = "rita",
+  questions: [Question] = truck_questions,
+) -> Study {
   researcher = add_account(name)
-  id = researcher.client.post("/studies", study_json("{name}'s study", limits)).int_at("id")
+  body = study_json("{name}'s study", limits, questions)
+  id = researcher.client.post("/studies", body).int_at("id")
   Study { id, path: "/studies/{id}", researcher }
 }
 
