@@ -36,11 +36,11 @@ pub data Candidate is Row { holder: Holder, generation: Size, has_withdrawn_code
 pub fn candidates(member: Member) -> sql.Rows<Candidate> {
   """
     select id, seed_id, generation, excluded_because is not null as is_excluded,
-      (select count(*) from {member.codes()}
-        where holder_id = respondent.id and status <> 'withdrawn') as codes_spent,
-      exists (select 1 from {member.codes()}
-        where holder_id = respondent.id and status = 'withdrawn') as has_withdrawn_code
-    from {member.respondents()}
+      codes_spent, codes_withdrawn > 0 as has_withdrawn_code
+    from {member.respondents()}, lateral (
+      select count(*) filter (where status <> 'withdrawn') as codes_spent,
+        count(*) filter (where status = 'withdrawn') as codes_withdrawn
+      from {member.codes()} where holder_id = respondent.id) held
     """
 }
 

@@ -12,11 +12,16 @@ import ./analysis/spread { Spread }
 import ./census
 import ./studies
 
+// On the largest study these come close to the usual limit on a request's CPU time, or pass it.
+const whole_study = http.Options { cpu: 3s }
+
 pub fn add_routes(edit router: http.Router<Text>) {
-  router.query("GET /studies/:study/questions/:key/homophily", show_homophily)
-  router.query("GET /studies/:study/questions/:key/generations", show_generations)
-  router.query("GET /studies/:study/questions/:key/influence", show_influence)
-  router.read("GET /studies/:study/spread", show_spread)
+  router.with(whole_study, group => {
+    group.query("GET /studies/:study/questions/:key/homophily", show_homophily)
+    group.query("GET /studies/:study/questions/:key/generations", show_generations)
+    group.query("GET /studies/:study/questions/:key/influence", show_influence)
+    group.read("GET /studies/:study/spread", show_spread)
+  })
 }
 
 fn interviews(edit tx: Tx, analyst: Analyst) -> List<Interview> {
