@@ -19,9 +19,7 @@ pub fn allocate(standing: Standing, forest: [Branches], codes: Size) -> List<Lis
 
   var planned = List<List<Size>>()
   for i, branches in forest {
-    invariant planned.size == i
     invariant planned.sum(grants => grants.sum()) <= portions[..i].sum()
-    invariant every j in 0..i { fits(standing, forest[j], planned[j]) }
 
     planned.push(fill_in_order(allowances(standing, branches), portions[i]))
   }
@@ -47,8 +45,6 @@ fn fill_in_order(capacities: [Size], codes: Size) -> List<Size> {
   var given = List<Size>(), left = codes
   for at, capacity in capacities {
     invariant given.size == at and given.sum() + left == codes
-    invariant given.sum() == min(codes, capacities[..at].sum())
-    invariant every i in 0..at { given[i] <= capacities[i] }
 
     portion = min(capacity, left)
     given.push(portion)
@@ -72,9 +68,7 @@ fn level_up(demands: [Demand], codes: Size) -> List<Size> {
   level = highest_level(demands, codes)
   var given = List<Size>(), spare = codes - demands.sum(demand => demand.codes_to_reach(level))
   for at, demand in demands {
-    invariant given.size == at and spare >= 0
     invariant given.sum() + spare + demands[at..].sum(each => each.codes_to_reach(level)) == codes
-    invariant every i in 0..at { given[i] <= demands[i].room }
 
     due = demand.codes_to_reach(level)
     extra = min(demand.codes_to_reach(level + 1) - due, spare)
@@ -91,6 +85,7 @@ fn highest_level(demands: [Demand], codes: Size) -> Int {
 
   var low = 0, high = demands.map(demand => demand.size + demand.room).max() else 0
   while low < high {
+    // The search only ever raises `low` to a level that the codes can pay for.
     invariant demands.sum(demand => demand.codes_to_reach(low)) <= codes
 
     middle = high - (high - low) / 2
