@@ -25,3 +25,24 @@
 6. Only a study's team can see or change it, each as their role allows.
 
 ## Other rules
+
+- A tree's permitted size rounds down. Seeds need no code, so no share limits them.
+- A code that's already out still works if the limits are lowered, or if exclusions put its tree
+  over its share. Codes don't expire.
+- A withdrawn code frees its place in the allowance, the tree's share and the budget. A used code
+  stays spent, even if its respondent is excluded.
+- A request for several codes gets all of them or none.
+- A code may be typed in either case, with or without its hyphen. O is read as 0, and I and L as 1.
+- A refused interview doesn't use up its code.
+- An exclusion can't be undone. The excluded person leaves the sample, and gets no more codes.
+- Homophily counts only pairs in which both people answered. An excluded recruiter's own recruiter
+  doesn't stand in for them.
+- In a plan, someone who has had a code withdrawn comes last in their tree. Ties go to the earlier
+  seed, and to the newer respondent.
+- Each question has one answer from fixed choices, and may be skipped. Neither questions nor
+  recorded answers can be edited.
+- A study has at most 50 questions of 20 choices, 1,000 seeds, a budget and a planned size of
+  20,000, and 10 codes for each respondent.
+- A study always keeps a researcher, who may put any account on its team without asking. Anyone
+  who isn't on the team gets 404, including the operator.
+- A new token ends the account's last one.

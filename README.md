@@ -1,3 +1,98 @@
 # Survey Recruitment Waves
 
-An HTTP service on Postgres that follows a survey as its respondents recruit one another. See SPEC.md.
+An HTTP service for surveys in which respondents recruit one another with invitation codes. It
+rebuilds the recruitment trees, shows whether the survey has spread beyond the circles of the people
+it started with (its *seeds*), and suggests who should get the remaining codes.
+
+## Running it
+
+It needs Postgres 14 or later, and creates its own tables. Several copies can share a database.
+
+    stet build
+    export ADMIN_TOKEN=$(openssl rand -hex 16)
+    kit/bin/with-database tmp/main &
+
+That serves 127.0.0.1:8080 on a development database. Set `DATABASE_URL` to use your own, and `HOST`
+and `PORT` to listen elsewhere. Once it prints `ready`:
+
+    call() { curl -s "127.0.0.1:8080$1" -H "Authorization: Bearer $TOKEN" ${2:+--json} ${2:+"$2"}; }
+    TOKEN=$ADMIN_TOKEN
+    call /accounts '{"name": "Rita"}'
+    TOKEN=$(call /accounts/1/token '{}' | cut -d'"' -f4)
+
+    call /studies '{"name": "Food trucks",
+      "limits": {"planned_size": 300, "max_tree_percent": 30,
+                 "codes_per_respondent": 3, "code_budget": 600},
+      "questions": [{"key": "food", "prompt": "What do you sell?", "choices": ["tacos", "curry"]}]}'
+    call /studies/1/seeds '{"answers": {"food": "tacos"}}'
+    CODE=$(call /studies/1/respondents/1/codes '{"count": 2}' | cut -d'"' -f4)
+    call /studies/1/respondents '{"code": "'$CODE'", "answers": {"food": "curry"}}'
+    call /studies/1/spread
+    call '/studies/1/code-plan?count=3'
+
+## Routes
+
+The operator, who has `ADMIN_TOKEN`, adds accounts with `POST /accounts` and gives each a token with
+`POST /accounts/:id/token`. Any account can `POST /studies`, which makes it that study's researcher,
+and `GET /studies` lists its own. The rest are under `/studies/:study`, for that study's
+**r**esearchers, **i**nterviewers and **a**nalysts.
+
+| Route | Who | What it does |
+|-|-|-|
+| `GET` (the study itself), `/questions`, `/team` | r i a | Shows the study |
+| `PATCH /limits` | r | Changes any of the four limits |
+| `PUT`, `DELETE /team/:account` | r | Gives an account a `{role}`, or removes it |
+| `POST /seeds` | r i | Records a starting person's `{answers}`, as generation 0 |
+| `POST /respondents` | r i | Records a recruit's `{code, answers}` |
+| `GET /respondents`, `/respondents/:id` | r a | Shows answers and ancestry |
+| `POST /respondents/:id/exclusion` | r | Erases a false response's answers, for a `{reason}` |
+| `POST /respondents/:id/codes` | r i | Issues `{count}` codes for them to pass on |
+| `GET /codes/:code` | r i | Checks a code |
+| `GET /codes?status=&holder_id=&seed_id=` | r | Lists codes |
+| `DELETE /codes/:code` | r | Withdraws an unused code |
+| `GET /trees`, `/trees/:seed` | r a | Each tree's size, share and room, or one tree's people |
+| `GET /questions/:key/homophily` | r a | How often people invite others like themselves |
+| `GET /questions/:key/generations` | r a | How the result changes with each generation |
+| `GET /questions/:key/influence` | r a | The result without each tree, and which seed dominates |
+| `GET /spread` | r a | Whether the survey has spread, and if not, why |
+| `GET /code-plan?count=` | r a | Who should get the next `count` codes, or all that are left |
+
+A list with `items` comes 100 at a time, so pass its `next` as `?after=`. To retry a write safely,
+send an `Idempotency-Key` header. An error is `{"error": …}`, often with a `code` such as `code_used`
+or `tree_full`.
+
+## Reading the results
+
+Shares run from 0 to 1, are in the order of the question's choices, and aren't weighted by how many
+people a respondent knows. The homophily `index` is 1 if people only invite their own kind, 0 at
+chance and -1 if they never do. A survey `has_spread` when it has none of these `concerns`:
+
+| Concern | Meaning |
+|-|-|
+| `near_seeds` | Under half of the sample is in generation 3 or later |
+| `oversized_tree` | A tree has more than `max_tree_percent` of the sample so far |
+| `unsettled` | A question has no generation from which its cumulative shares stay within 0.05 of the whole sample's, with a quarter of its answers coming later |
+| `dominated` | One tree gave over half of a question's answers, or leaving it out moves a share by over 0.05 |
+| `closed_groups` | A question's homophily index is over 0.7 |
+
+The plan gives each code to the smallest tree that has room, counting its unused codes, and within
+that tree to the latest generation. No report can notice a group that nobody has reached.
+
+## What's proved, and what's tested
+
+**Proved,** for any counts of respondents and codes:
+- The decision to issue codes refuses a tree that has reached its share, or would pass it if all its
+  codes were used. It also refuses an excluded respondent, and anything beyond a respondent's
+  allowance or the study's budget. It refuses nothing else.
+- The sharing out of codes for a plan stays within all of those limits.
+
+The SQL that supplies those counts, and the routes that act on the answers, are only tested.
+
+**Checked by the database on every write:** a code admits one respondent. A recruit is in their
+recruiter's tree, one generation later. An excluded response has no answers, and ancestry never
+changes. A new code is within the tree's share, the allowance and the budget.
+
+**Only tested:** the reports' numbers, that a plan is even and uses all the codes it can, who may see
+and change what, and races, crashes and retries. slow/largest_study.py builds a study of the largest
+size, 21,000 people with 50 answers each. A write then takes about 25 ms at most, and a report about
+a second.
