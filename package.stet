@@ -7,4 +7,5 @@ limits src/main.stet
 
   // One file says which rows a statement can reach. Plain SQL can reach any.
   only src/access may use server/tables
-  nobody may use db.unchecked
+  only src/main may use db.all_read_committed
+  nobody may use other opt-outs

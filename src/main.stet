@@ -10,14 +10,14 @@ import server/db { Db, Tx }
 import server/http
 import ./access
 import ./accounts
+import ./code_plan
+import ./codes
 import ./database
 import ./reports
-import ./code_plan
-import ./trees
-import ./codes
 import ./respondents
-import ./team
 import ./studies
+import ./team
+import ./trees
 
 fn add_routes(edit router: http.Router<Text>) {
   accounts.add_routes(edit router)
