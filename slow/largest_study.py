@@ -9,7 +9,7 @@ import sys
 import time
 
 sys.path.insert(0, os.path.join(os.path.dirname(os.path.abspath(__file__)), "..", "test"))
-from service import must, new_study, running
+from service import call, must, new_study, running
 
 SEEDS, CODES = 1_000, 20_000
 CHOICES = [f"{n:02}" + "é" * 98 for n in range(20)]
@@ -38,6 +38,7 @@ with running() as server:
     )
     for _ in range(SEEDS):
         last = untimed("POST", "/seeds", {"answers": answers()})["id"]
+    assert call(token, "POST", study + "/seeds", {"answers": {}})[1]["code"] == "too_many_seeds"
     assert timed("GET", "/code-plan")["codes_planned"] == SEEDS * 10
 
     for n in range(1, CODES + 1):
