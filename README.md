@@ -94,5 +94,5 @@ changes. A new code is within the tree's share, the allowance and the budget.
 
 **Only tested:** the reports' numbers, that a plan is even and uses all the codes it can, who may see
 and change what, and races, crashes and retries. slow/largest_study.py builds a study of the largest
-size, 21,000 people with 50 answers each. A write then takes about 25 ms at most, and a report about
+size, 21,000 people with 50 answers each. A write then takes up to about 30 ms, and a report up to
 a second.
