@@ -164,5 +164,23 @@ pub Migrations is db.Schema {
         <= (select code_budget from study where id = new.study_id)
         """,
     ),
+    db_rules.on_insert(
+      "code_holder_not_excluded",
+      "code",
+      """
+        exists (select 1 from respondent
+          where study_id = new.study_id and id = new.holder_id and excluded_because is null)
+        """,
+    ),
+    // The limits are only checked as a code is added, so it has to stay where it was counted.
+    db_rules.on_update(
+      "code_stays_with_holder",
+      "code",
+      """
+        new.study_id = old.study_id and new.code = old.code
+        and new.holder_id = old.holder_id and new.seed_id = old.seed_id
+        """,
+    ),
+    db_rules.on_delete("code_is_kept", "code", "false"),
   ]
 }

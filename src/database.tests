@@ -35,6 +35,10 @@ fn add_code(holder: Int) -> Text {
     """)
 }
 
+fn withdraw_and(change: Sql) -> Text {
+  outcome("update code set status = 'withdrawn', {change} where status = 'open'")
+}
+
 test "the database admits one recruit for a code, directly below its holder" {
   with_server(() => {
     study = new_study()
@@ -79,5 +83,42 @@ test "the database refuses a code past any limit" {
     expect add_code(seed).contains("code_within_budget")
     _ = study.change_limits(`{"code_budget":2}`)
     expect add_code(seed) == "saved"
+  })
+}
+
+test "the database keeps every code, with the holder who was given it" {
+  with_server(() => {
+    (study, elsewhere) = (new_study(), new_study(name: "ray"))
+    (seed, other, _) = (study.seed(), study.seed(), elsewhere.seed())
+    recruit = study.recruit(seed)
+    _ = study.withdraw(study.code_for(seed))
+    _ = study.code_for(seed)
+
+    for outcome_of_move in [
+      withdraw_and("holder_id = {recruit}"),
+      withdraw_and("holder_id = {other}, seed_id = {other}"),
+      withdraw_and("study_id = {elsewhere.id}"),
+      withdraw_and("code = 'AAAAA-AAAAA'"),
+    ] {
+      expect outcome_of_move.contains("code_stays_with_holder")
+    }
+
+    for status in ["open", "withdrawn"] {
+      expect outcome("delete from code where status = {status}").contains("code_is_kept")
+    }
+
+    expect withdraw_and("holder_id = {seed}") == "saved"
+  })
+}
+
+test "the database refuses a new code for an excluded respondent, but lets an old one close" {
+  with_server(() => {
+    (study, elsewhere) = (new_study(), new_study(name: "ray"))
+    (fake, real, _) = (study.seed(), study.seed(), elsewhere.seed())
+    code = study.code_for(fake)
+    _ = study.exclude(fake)
+    expect add_code(fake).contains("code_holder_not_excluded")
+    expect add_code(real) == "saved"
+    expect add_recruit(code, fake, fake, generation: 1) == "saved"
   })
 }
