@@ -182,5 +182,9 @@ pub Migrations is db.Schema {
         """,
     ),
     db_rules.on_delete("code_is_kept", "code", "false"),
+    db_rules.on_update("respondent_stays_in_study", "respondent", "new.study_id = old.study_id"),
+    // An answer is stored by position, so changing a question would change what people said.
+    db_rules.on_update("question_is_fixed", "question", "false"),
+    db_rules.on_delete("question_is_kept", "question", "false"),
   ]
 }

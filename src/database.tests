@@ -28,6 +28,13 @@ fn add_recruit(code: Str, recruiter: Int, seed: Int, generation: Int) -> Text {
     """)
 }
 
+fn add_without_code(recruiter: Int?, seed: Int, generation: Int) -> Text {
+  outcome("""
+    insert into respondent (study_id, id, recruiter_id, seed_id, generation, answers, recorded_by)
+    values (1, 2, {recruiter}, {seed}, {generation}, array[0, 0], 1)
+    """)
+}
+
 fn add_code(holder: Int) -> Text {
   outcome("""
     insert into code (study_id, code, holder_id, seed_id, status)
@@ -51,10 +58,22 @@ test "the database admits one recruit for a code, directly below its holder" {
     expect add_recruit(code, seed, other, generation: 1).contains("follows_recruiter")
     expect add_recruit(code, other, other, generation: 1).contains("recruiter_held_code")
     expect add_recruit(withdrawn, seed, seed, generation: 1).contains("used_code_has_recruit")
+    expect outcome("update code set status = 'used' where status = 'open'")
+      .contains("used_code_has_recruit")
     expect add_recruit(code, seed, seed, generation: 1) == "saved"
     expect add_recruit(code, seed, seed, generation: 1).contains("code_admits_one")
     expect outcome("update code set status = 'open' where status = 'withdrawn'")
       .contains("code_closes_once")
+  })
+}
+
+test "the database lets nobody in without a code, except as the start of a new tree" {
+  with_server(() => {
+    seed = new_study().seed()
+    expect add_without_code(recruiter: seed, seed: seed, generation: 1).contains("recruit_has_code")
+    expect add_without_code(recruiter: none, seed: seed, generation: 0).contains("seed_starts_tree")
+    expect add_without_code(recruiter: none, seed: 2, generation: 1).contains("seed_starts_tree")
+    expect add_without_code(recruiter: none, seed: 2, generation: 0) == "saved"
   })
 }
 
@@ -68,6 +87,24 @@ test "the database keeps ancestry, and no excluded answers" {
       "update respondent set excluded_because = 'x', answers = null, id = 9, seed_id = 9"
     ).contains("only_exclusion_changes_respondent")
     expect outcome("delete from respondent").contains("respondent_is_kept")
+  })
+}
+
+test "the database keeps a response in its study, and its answers and questions as they were" {
+  with_server(() => {
+    (study, _) = (new_study(), new_study(name: "ray"))
+    _ = study.seed()
+    expect outcome("update respondent set excluded_because = 'x', answers = null, study_id = 2")
+      .contains("respondent_stays_in_study")
+    expect outcome("update respondent set answers = array[1, 1]")
+      .contains("only_exclusion_changes_respondent")
+    expect outcome("update question set choices = array['curry', 'tacos'] where key = 'food'")
+      .contains("question_is_fixed")
+    expect outcome("delete from question where key = 'food'").contains("question_is_kept")
+
+    _ = study.exclude(1)
+    expect outcome("update respondent set excluded_because = null, answers = array[0, 0]")
+      .contains("only_exclusion_changes_respondent")
   })
 }
 
