@@ -1,6 +1,7 @@
 import keys
 import server/scenarios
-import ./scenes { new_study, with_server }
+import ./quota { Limits }
+import ./scenes { new_study, roomy, with_server }
 
 with scenarios, Keys, keys.KeyChecks = scenes.test_keys()
 
@@ -76,5 +77,20 @@ test "a survey has spread once its chains are long, and its trees agree" {
     found = study.get("/spread")
     expect found.json_at("concerns") == `["near_seeds","dominated"]`
     expect found.int_at("questions.1.dominant_seed_id") == 1
+  })
+}
+
+test "a tree is oversized by the study's own limit, as it stands now" {
+  with_server(() => {
+    study = new_study(Limits { ..roomy, max_tree_percent: 50 })
+    (_, large) = (study.seed(), study.seed())
+    expect study.get("/spread").json_at("oversized_trees") == "[]"
+
+    _ = study.recruit(large)
+    found = study.get("/spread")
+    expect found.json_at("oversized_trees") == "[{large}]" and found.contains(`"oversized_tree"`)
+
+    _ = study.change_limits(`{"max_tree_percent":67}`)
+    expect study.get("/spread").json_at("oversized_trees") == "[]"
   })
 }

@@ -30,3 +30,5 @@ pub fn distance(a: [Share], b: [Share]) -> Share {
 }
 
 expect distance(shares_of([1, 1, 2]), shares_of([3, 1, 1])) == 0.35
+expect distance(shares_of([2, 2, 6]), shares_of([2, 3, 5])) == 0.1
+expect distance(shares_of([3, 3, 4]), shares_of([4, 4, 2])) == 0.2

@@ -1,26 +1,31 @@
-const food: List<Question> = [
-  Question { key: "food", prompt: "Food?", choices: ["tacos", "curry"] },
-]
-
-// Each text is a chain from its seed, with a "t" for tacos and a "c" for curry.
-fn concerns(chains: [Str], max_tree_percent: Percent = 50) -> List<Concern> {
+// Each question has a text for each chain, which runs from its seed. A "t" is tacos, a "c" is curry
+// and a "-" is a skipped question.
+fn judged(chains_by_question: [List<Str>], max_tree_percent: Percent = 50) -> Spread {
   var interviews = List<Interview>()
-  for chain in chains {
+  for tree, chain in chains_by_question[0] {
     seed_id = interviews.size + 1
-    for generation, letter in chain.bytes {
+    for generation in 0..chain.size {
       interviews.push(Interview {
         id: seed_id + generation,
         seed_id,
         recruiter_id: if generation == 0 { none } else { seed_id + generation - 1 },
         generation,
-        answers: ["tc".find(letter)],
+        answers: chains_by_question.map(chains => "tc".find(chains[tree][generation])),
       })
     }
   }
 
-  found = judge(food, interviews, max_tree_percent)
+  questions = List.filled_by(chains_by_question.size, at => {
+    Question { key: "q{at}", prompt: "Food?", choices: ["tacos", "curry"] }
+  })
+
+  found = judge(questions, interviews, max_tree_percent)
   expect found.has_spread == found.concerns.is_empty()
-  found.concerns
+  found
+}
+
+fn concerns(chains: List<Str>, max_tree_percent: Percent = 50) -> List<Concern> {
+  judged([chains], max_tree_percent).concerns
 }
 
 test "long, mixed chains of equal size have spread" {
@@ -36,3 +41,34 @@ test "each concern can hold a survey back by itself" {
 }
 
 test "an empty survey hasn't spread" { expect concerns([]) == [:near_seeds, :unsettled] }
+
+test "one question holds a survey back, wherever it comes among good ones" {
+  mixed: List<Str> = ["ttccttccttcc", "ccttccttcctt"]
+  troubles: List<(Concern, List<Str>)> = [
+    (:unsettled, ["tttttcttcccc", "tttttcttcccc"]),
+    (:dominated, ["ttctttctttct", "cctccctccctc"]),
+    (:closed_groups, ["ttttttcccccc", "cccccctttttt"]),
+  ]
+
+  var questions = List.filled(3, mixed)
+  expect judged(questions).has_spread
+
+  (concern, chains) = troubles[each(0..3)]
+  questions[each(0..3)] = chains
+  expect judged(questions).concerns == [concern]
+}
+
+test "a question that everyone skipped hasn't settled" {
+  found = judged([["ttcctc", "ccttct"], ["------", "------"]])
+  expect found.concerns == [:unsettled]
+  expect found.questions[1]
+    == Finding { key: "q1", settled_at: none, dominant_seed_id: none, homophily: none }
+}
+
+test "groups are closed once the homophily index is over 0.7" {
+  at_limit = judged([["tttttccccctttttcccccc", "ccccctttttccccctttttt"]])
+  expect at_limit.questions[0].homophily == some(0.7) and at_limit.has_spread
+
+  over = judged([["ttttcccc", "cccctttt"]])
+  expect over.questions[0].homophily == some(0.7143) and over.concerns == [:closed_groups]
+}
