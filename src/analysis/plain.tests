@@ -1,0 +1,252 @@
+// The reports, worked out slowly from what README.md says of them. These share only their types
+// with the real ones, and have to stay that way, or one slip would change both.
+import random
+import ../questionnaire { Question }
+import ../quota { Percent }
+import ./generations { Generation, Trend }
+import ./homophily { Group, Homophily, Likeness }
+import ./influence { Contribution, Influence }
+import ./sample { Interview }
+import ./shares { Share }
+import ./spread { Concern, Finding, Spread }
+
+fn ratio(part: Int, whole: Int) -> Share? {
+  if whole == 0 { none } else { Share.from_ratio(part, whole, :half_even) }
+}
+
+// The answers that some of the sample gave to the question at position `at`.
+pub data Poll { question: Question, at: Size, people: List<Interview> }
+
+pub fn poll(questions: [Question], at: Size, sample: [Interview]) -> Poll {
+  people = sample.filter(person => person.answers[at] is not none)
+  Poll { question: questions[at], at, people }
+}
+
+fn Poll.among(self, is_wanted: fn(Interview) -> Bool) -> Poll {
+  Poll { question: @question, at: @at, people: @people.filter(is_wanted) }
+}
+
+fn Poll.choices(self) -> List<Text> { @question.choices.map(label => Text(label)) }
+
+fn Poll.choice_of(self, person: Interview) -> Int {
+  person.answers[@at] else panic("everyone in a poll answered")
+}
+
+fn Poll.counts(self) -> List<Int> {
+  List.filled_by(@question.choices.size, choice => {
+    @people.count(person => @choice_of(person) == choice)
+  })
+}
+
+// This is empty if nobody answered.
+fn Poll.shares(self) -> List<Share> { @counts().filter_map(count => ratio(count, @people.size)) }
+
+fn Poll.distance_to(self, other: Poll) -> Share {
+  (own, others) = (@shares(), other.shares())
+  List.filled_by(own.size, choice => (own[choice] - others[choice]).abs()).max() else 0
+}
+
+pub fn Poll.trend(self) -> Trend {
+  numbers = Set.of(@people.map(person => person.generation)).keys().sorted()
+  generations = numbers.map(generation => {
+    own = @among(person => person.generation == generation)
+    so_far = @among(person => person.generation <= generation)
+    Generation {
+      generation,
+      counts: own.counts(),
+      shares: own.shares(),
+      cumulative_shares: so_far.shares(),
+      gap: so_far.distance_to(self),
+    }
+  })
+
+  settled = numbers.filter(from => {
+    generations.all(row => row.generation < from or row.gap <= 0.05)
+      and 4 * @people.count(person => person.generation > from) >= @people.size
+  })
+
+  Trend { choices: @choices(), generations, settled_at: settled.min() }
+}
+
+pub fn Poll.influence(self) -> Influence {
+  trees = Set.of(@people.map(person => person.seed_id)).keys().sorted().map(seed_id => {
+    own = @among(person => person.seed_id == seed_id)
+    others = @among(person => person.seed_id != seed_id)
+    Contribution {
+      seed_id,
+      counts: own.counts(),
+      share_of_answers: ratio(own.people.size, @people.size) else panic("the tree has an answer"),
+      shares_without: if others.people.is_empty() { none } else { others.shares() },
+      shift: if others.people.is_empty() { none } else { others.distance_to(self) },
+    }
+  })
+
+  furthest = trees.filter_map(tree => tree.shift).max() else 0
+  dominant = trees.first_where(tree => 2 * tree.counts.sum() > @people.size)
+    else trees.first_where(tree => furthest > 0.05 and tree.shift == some(furthest))
+
+  Influence {
+    choices: @choices(),
+    counts: @counts(),
+    shares: if @people.is_empty() { none } else { @shares() },
+    dominant_seed_id: dominant?.seed_id,
+    trees,
+  }
+}
+
+// The choices of a recruiter and their recruit.
+data Pair { recruiter: Int, recruit: Int }
+
+pub fn Poll.homophily(self) -> Homophily {
+  pairs = @people.filter_map(person => {
+    recruiter = try @people.first_where(other => person.recruiter_id == some(other.id))
+    Pair { recruiter: @choice_of(recruiter), recruit: @choice_of(person) }
+  })
+
+  choices = @choices()
+  groups = List.filled_by(choices.size, choice => {
+    own = pairs.filter(pair => pair.recruiter == choice)
+    Group {
+      choice: choices[choice],
+      recruited: List.filled_by(choices.size, other => own.count(pair => pair.recruit == other)),
+      likeness: likeness(own, pairs),
+    }
+  })
+
+  Homophily { overall: likeness(pairs, pairs), groups }
+}
+
+// Chance is what happens when each of these recruiters is tried with every one of the recruits.
+fn likeness(own: [Pair], all: [Pair]) -> Likeness {
+  tries = own.size * all.size
+  alike = own.count(pair => pair.recruiter == pair.recruit)
+  lucky = own.sum(pair => all.count(other => pair.recruiter == other.recruit))
+  observed = alike * all.size
+  Likeness {
+    pairs: own.size,
+    alike: ratio(alike, own.size),
+    by_chance: ratio(lucky, tries),
+    index: if observed < lucky {
+      ratio(lucky - observed, lucky).map(shortfall => -shortfall)
+    } else {
+      ratio(observed - lucky, tries - lucky)
+    },
+  }
+}
+
+pub fn verdict(questions: [Question], sample: [Interview], max_tree_percent: Int) -> Spread {
+  var concerns = Set<Concern>()
+  beyond = sample.count(person => person.generation >= 3)
+  if sample.is_empty() or beyond < sample.size - beyond { concerns.add(:near_seeds) }
+
+  oversized_trees = Set.of(sample.map(person => person.seed_id)).keys().sorted().filter(seed_id => {
+    100 * sample.count(person => person.seed_id == seed_id) > max_tree_percent * sample.size
+  })
+
+  if oversized_trees.size > 0 { concerns.add(:oversized_tree) }
+
+  var findings = List<Finding>()
+  for at, question in questions {
+    answers = poll(questions, at, sample)
+    finding = Finding {
+      key: question.key,
+      settled_at: answers.trend().settled_at,
+      dominant_seed_id: answers.influence().dominant_seed_id,
+      homophily: answers.homophily().overall.index,
+    }
+
+    if finding.settled_at is none { concerns.add(:unsettled) }
+    if finding.dominant_seed_id is not none { concerns.add(:dominated) }
+    if (finding.homophily else 0) > 0.7 { concerns.add(:closed_groups) }
+    findings.push(finding)
+  }
+
+  Spread {
+    has_spread: concerns.is_empty(),
+    concerns: Concern.all.filter(concern => concerns.has(concern)),
+    sample_size: sample.size,
+    share_beyond_circles: ratio(beyond, sample.size),
+    oversized_trees,
+    questions: findings,
+  }
+}
+
+// ## The real reports against these
+
+pub const mixed_questions: List<Question> = [
+  Question { key: "food", prompt: "What do you sell?", choices: ["tacos", "curry", "pho"] },
+  Question { key: "permit", prompt: "Do you have a permit?", choices: ["yes", "no"] },
+  Question { key: "pitch", prompt: "Where?", choices: ["north", "east", "south", "west"] },
+]
+
+// How people answer one question. Some copy their recruiter, and of the rest, some pick at random
+// and the others give the usual answer.
+data Habit { copying: F64, picking: F64, usual: Size }
+
+fn draw_habit(edit rng: random.Rng, question: Question) -> Habit {
+  Habit {
+    copying: if rng.chance(0.2) { rng.float() } else { 0 },
+    picking: if rng.chance(0.5) { rng.float() } else { 0.1 },
+    usual: rng.below(question.choices.size),
+  }
+}
+
+// Surveys range from one long chain to many short trees, so that every concern comes and goes.
+fn draw_sample(edit rng: random.Rng) -> List<Interview> {
+  seeds = rng.between(1, 12)
+  habits = mixed_questions.map(question => draw_habit(edit rng, question))
+  var people = List<Interview>()
+  for at in 0..rng.below(150) {
+    recruiter = if at < seeds {
+      none
+    } else {
+      people.get(if rng.chance(0.9) { at - seeds } else { rng.below(at) })
+    }
+
+    answers = List<Size?>.filled_by(habits.size, asked => {
+      habit = habits[asked]
+      if rng.chance(0.1) { return none }
+      if recruiter is some(found) and rng.chance(habit.copying) { return found.answers[asked] }
+      if rng.chance(habit.picking) { return rng.below(mixed_questions[asked].choices.size) }
+      habit.usual
+    })
+
+    people.push(Interview {
+      id: at + 1,
+      seed_id: recruiter?.seed_id else (at + 1),
+      recruiter_id: recruiter?.id,
+      generation: recruiter.map(found => found.generation + 1) else 0,
+      answers,
+    })
+  }
+
+  // The rest were excluded.
+  people.filter(_ => rng.chance(0.9))
+}
+
+test "each report on a question is what the plain version gives" (seed: u64) {
+  var rng = random.new(seed)
+  people = draw_sample(edit rng)
+  for at, question in mixed_questions {
+    (choices, observations) = (question.labels(), sample.observe(people, at))
+    expected = poll(mixed_questions, at, people)
+    expect generations.track(choices, observations) == expected.trend()
+    expect influence.weigh(choices, observations) == expected.influence()
+    expect homophily.measure(choices, observations) == expected.homophily()
+  }
+}
+
+test "the verdict is what the plain version gives" (seed: u64, max_tree_percent: Percent) {
+  var rng = random.new(seed)
+  people = draw_sample(edit rng)
+  expect spread.judge(mixed_questions, people, max_tree_percent)
+    == verdict(mixed_questions, people, max_tree_percent)
+}
+
+test "the drawn surveys raise each concern, and some of them have spread" {
+  var rng = random.new(1)
+  verdicts = List.filled_by(100, _ => verdict(mixed_questions, draw_sample(edit rng), 50))
+  for concern in Concern.all { expect verdicts.any(found => found.concerns.has(concern)) }
+
+  expect verdicts.any(found => found.has_spread)
+}
