@@ -1,0 +1,171 @@
+// Draws a history of a study, plays it on the server and on the model, and compares them.
+import json
+import keys
+import random { Rng }
+import server/scenarios { Reply }
+import ./analysis/plain { mixed_questions }
+import ./model { Forest, Model, Outcome, Plan, Step }
+import ./questionnaire { Answers }
+import ./quota { Limits }
+import ./respondents { Place }
+import ./scenes { Study, new_study, with_server }
+
+with scenarios, Keys, keys.KeyChecks = scenes.test_keys()
+
+// ## Drawing a history
+
+// These are tight enough that a short history runs into each of them.
+fn draw_limits(edit rng: Rng) -> Limits {
+  Limits {
+    planned_size: rng.between(1, 20),
+    max_tree_percent: rng.between(30, 100),
+    codes_per_respondent: rng.between(1, 4),
+    code_budget: rng.between(0, 30),
+  }
+}
+
+fn draw_answers(edit rng: Rng) -> Answers {
+  mixed_questions.map(question => {
+    if rng.chance(0.2) { none } else { some(Size(rng.below(question.choices.size))) }
+  })
+}
+
+// Picks one of `count` things, and favors the newest, so that chains get long.
+fn draw_recent(edit rng: Rng, count: Int) -> Int { max(rng.below(count), rng.below(count)) }
+
+fn draw_step(edit rng: Rng, model: Model) -> Step {
+  if model.people.is_empty() { return :seed(draw_answers(edit rng)) }
+
+  person = draw_recent(edit rng, model.people.size) + 1
+  if model.codes.is_empty() and rng.chance(0.5) { return :issue(person, 1) }
+
+  open = model.codes.find_where(code => code.status == :open)
+  code = if open is not none and rng.chance(0.6) {
+    open
+  } else if model.codes.is_empty() {
+    none
+  } else {
+    draw_recent(edit rng, model.codes.size)
+  }
+
+  match (rng.below(20), code) {
+    (0..=5, some(at)) => :admit(at, draw_answers(edit rng))
+    (6, some(at)) => :admit_with_bad_answer(at)
+    (7..=8, some(at)) => :withdraw(at)
+    (9, _) => :seed(draw_answers(edit rng))
+    (10, _) => :exclude(rng.between(1, model.people.size))
+    (11, _) => :set_limits(draw_limits(edit rng))
+    else => :issue(person, if rng.chance(0.5) { 1 } else { rng.between(2, 3) })
+  }
+}
+
+// ## Playing it
+
+// A study on the server, its model, and the text of each of the model's codes.
+data Twin { study: Study, model: Model, codes: List<Text> = [] }
+
+fn new_twin(name: Str, limits: Limits) -> Twin {
+  Twin { study: new_study(limits, name, mixed_questions), model: Model { limits } }
+}
+
+fn worded(answers: Answers) -> Map<Text, Text> {
+  var words = Map<Text, Text>()
+  for at, question in mixed_questions {
+    if answers[at] is some(choice) { words[question.key] = question.choices[choice] }
+  }
+
+  words
+}
+
+fn Twin.send(self, step: Step) -> Reply {
+  match step {
+    :seed(answers) => @study.post("/seeds", json.object().put("answers", worded(answers)).finish())
+    :issue(holder, count) => @study.issue(holder, count)
+    :admit(code, answers) => {
+      body = json.object().put("code", @codes[code]).put("answers", worded(answers)).finish()
+      @study.post("/respondents", body)
+    }
+    :admit_with_bad_answer(code) => @study.admit(@codes[code], "soup")
+    :withdraw(code) => @study.withdraw(@codes[code])
+    :exclude(id) => @study.exclude(id)
+    :set_limits(limits) => @study.change_limits(json.encode(limits))
+  }
+}
+
+fn outcome_of(step: Step, reply: Reply) -> Outcome {
+  if reply.status() >= 400 { return :refused(reply.status(), reply.text_at("code")) }
+  match step {
+    :seed(_) | :admit(_, _) => :placed(json.decode_strict<Place>(reply.body))
+    :issue(_, _) => :issued(reply.int_at("codes.size"))
+    else => :done
+  }
+}
+
+fn Twin.play(edit self, step: Step) -> Outcome {
+  reply = @send(step)
+  outcome = @model.apply(step)
+  expect outcome_of(step, reply) == outcome
+  if outcome is :issued(count) {
+    for at in 0..count { @codes.push(reply.text_at("codes.{at}")) }
+  }
+
+  outcome
+}
+
+fn Twin.forest(self) -> Forest { json.decode_strict<Forest>(@study.get("/trees").body) }
+
+fn Twin.plan(self, most: Int? = none) -> Plan {
+  query = if most is some(count) { "?count={count}" } else { "" }
+  json.decode_strict<Plan>(@study.get("/code-plan{query}").body)
+}
+
+// The server has to accept all that it suggested, and then have nothing left to give.
+fn Twin.follow_plan(edit self) {
+  for grant in @plan().grants {
+    expect @play(:issue(grant.respondent_id, grant.codes)) == :issued(grant.codes)
+  }
+
+  for id in 1..=@model.people.size { expect @play(:issue(id, 1)) is :refused(409, _) }
+}
+
+// Returns each step's outcome. Some of the steps go to a second study, whose ids overlap the
+// first's.
+fn play_history(seed: u64, steps: Int) -> List<Outcome> {
+  var rng = random.new(seed), outcomes = List<Outcome>()
+  var twins = ["rita", "ray"].map(name => new_twin(name, draw_limits(edit rng)))
+  for _ in 0..steps {
+    edit twin = twins[if rng.chance(0.8) { 0 } else { 1 }]
+    outcomes.push(twin.play(draw_step(edit rng, twin.model)))
+    expect twin.forest() == twin.model.forest()
+
+    most = if rng.chance(0.5) { none } else { some(rng.below(8)) }
+    expect twin.plan(most) == twin.model.plan(most)
+  }
+
+  for edit twin in twins { twin.follow_plan() }
+  outcomes
+}
+
+test "the refusals, the trees and the plan are what a study's history should give" (seed: u64) {
+  set_time_limit(10m)
+  with_server(() => { _ = play_history(seed, 60) })
+}
+
+test "so they are in a long history, which meets every refusal" {
+  set_time_limit(5m)
+  with_server(() => {
+    outcomes = play_history(1, 250)
+    expect outcomes.any(outcome => outcome is :placed(place) and place.generation >= 3)
+    for reason in [
+      "excluded",
+      "tree_full",
+      "allowance_spent",
+      "budget_spent",
+      "code_used",
+      "code_withdrawn",
+      "unknown_choice",
+    ] {
+      expect outcomes.any(outcome => outcome is :refused(_, code) and code == reason)
+    }
+  })
+}
