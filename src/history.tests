@@ -4,7 +4,8 @@ import keys
 import random { Rng }
 import server/scenarios { Reply }
 import ./analysis/plain { mixed_questions }
-import ./model { Forest, Model, Outcome, Plan, Step }
+import ./codes { Invitation }
+import ./model { Code, Forest, Model, Outcome, Plan, Step }
 import ./questionnaire { Answers }
 import ./quota { Limits }
 import ./respondents { Place }
@@ -119,6 +120,41 @@ fn Twin.plan(self, most: Int? = none) -> Plan {
   json.decode_strict<Plan>(@study.get("/code-plan{query}").body)
 }
 
+fn Twin.check_records(self) {
+  listed = @study.get("/respondents")
+  expect listed.int_at("items.size") == @model.people.size
+  for at, person in @model.people {
+    place = @model.place_of(person.id)
+    expect json.decode<Place>(listed.json_at("items.{at}")) == place
+    expect listed.json_at("items.{at}.answers") == json.encode(person.answers.map(worded))
+    if person.recruiter_id is none {
+      outline = @study.get("/trees/{person.id}").json_at("respondents")
+      expect outline == json.encode(@model.outline(person.id))
+    }
+  }
+
+  invitations = List.filled_by(@codes.size, at => {
+    Code { holder_id, status } = @model.codes[at]
+    Invitation { code: @codes[at], holder_id, seed_id: @model.place_of(holder_id).seed_id, status }
+  })
+
+  expect @study.get("/codes").json_at("items")
+    == json.encode(invitations.sorted_by(issued => (issued.holder_id, issued.code[..])))
+}
+
+fn Twin.check_reports(self) {
+  sample = @model.sample()
+  for at, question in mixed_questions {
+    (path, poll) = ("/questions/{question.key}", plain.poll(mixed_questions, at, sample))
+    expect @study.get("{path}/homophily").body == json.encode(poll.homophily())
+    expect @study.get("{path}/generations").body == json.encode(poll.trend())
+    expect @study.get("{path}/influence").body == json.encode(poll.influence())
+  }
+
+  expect @study.get("/spread").body
+    == json.encode(plain.verdict(mixed_questions, sample, @model.limits.max_tree_percent))
+}
+
 // The server has to accept all that it suggested, and then have nothing left to give.
 fn Twin.follow_plan(edit self) {
   for grant in @plan().grants {
@@ -142,16 +178,21 @@ fn play_history(seed: u64, steps: Int) -> List<Outcome> {
     expect twin.plan(most) == twin.model.plan(most)
   }
 
-  for edit twin in twins { twin.follow_plan() }
+  for edit twin in twins {
+    twin.check_records()
+    twin.check_reports()
+    twin.follow_plan()
+  }
+
   outcomes
 }
 
-test "the refusals, the trees and the plan are what a study's history should give" (seed: u64) {
+test "the refusals, trees, plans and reports are what a study's history should give" (seed: u64) {
   set_time_limit(10m)
   with_server(() => { _ = play_history(seed, 60) })
 }
 
-test "so they are in a long history, which meets every refusal" {
+test "a long history agrees with the model too, and meets every refusal" {
   set_time_limit(5m)
   with_server(() => {
     outcomes = play_history(1, 250)

@@ -1,6 +1,8 @@
 // A study as two plain lists, which follows README.md and NOTES.md. It works everything out afresh
 // from who recruited whom, and shares no code with the server.
 import json { Json }
+import ./analysis/lineage { Node }
+import ./analysis/sample { Interview }
 import ./analysis/shares { Share }
 import ./codes { Status }
 import ./questionnaire { Answers }
@@ -79,6 +81,16 @@ pub fn Model.place_of(self, id: Int) -> Place {
 pub fn Model.places(self) -> List<Place> { @people.map(person => @place_of(person.id)) }
 pub fn Model.is_excluded(self, id: Int) -> Bool { @people[id - 1].answers is none }
 
+pub fn Model.sample(self) -> List<Interview> {
+  @places().filter_map(place => Interview {
+    id: place.id,
+    seed_id: place.seed_id,
+    recruiter_id: place.recruiter_id,
+    generation: place.generation,
+    answers: try @people[place.id - 1].answers,
+  })
+}
+
 fn Model.sample_size(self) -> Int { @people.count(person => person.answers is not none) }
 
 fn Model.size_of(self, seed_id: Int) -> Int {
@@ -154,6 +166,14 @@ pub fn Model.forest(self) -> Forest {
   })
 
   Forest { sample_size, permitted_tree_size, codes_left: @codes_left(), trees }
+}
+
+// Someone, followed by each of their recruits' own outlines.
+pub fn Model.outline(self, id: Int) -> List<Node> {
+  Place { recruiter_id, generation, .. } = @place_of(id)
+  recruits = @people.filter(person => person.recruiter_id == some(id))
+  [Node { id, recruiter_id, generation, is_excluded: @is_excluded(id) }]
+    + recruits.flat_map(recruit => @outline(recruit.id))
 }
 
 // ## The plan
