@@ -2,6 +2,7 @@
 import json
 import keys
 import random { Rng }
+import tasks
 import server/scenarios { Reply }
 import ./analysis/plain { mixed_questions }
 import ./codes { Invitation }
@@ -208,5 +209,39 @@ test "a long history agrees with the model too, and meets every refusal" {
     ] {
       expect outcomes.any(outcome => outcome is :refused(_, code) and code == reason)
     }
+  })
+}
+
+test "any two writes at once end as they would have one after the other" {
+  set_time_limit(5m)
+
+  // The tree has one place left. Each of these takes it, frees another, or changes who may have it.
+  limits = Limits { planned_size: 1, max_tree_percent: 80, codes_per_respondent: 3, code_budget: 9 }
+  answers: Answers = [0, 1, none]
+  rivals: List<Step> = [
+    :issue(1, 1),
+    :issue(2, 1),
+    :admit(1, answers),
+    :withdraw(1),
+    :exclude(2),
+    :exclude(3),
+    :seed(answers),
+    :set_limits(Limits { ..limits, max_tree_percent: 60 }),
+  ]
+
+  steps = [rivals[each(0..rivals.size)], rivals[each(0..rivals.size)]]
+  with_server(() => {
+    var twin = new_twin("rita", Limits { ..limits, planned_size: 9 })
+    for step in [Step.seed(answers), :issue(1, 2), :admit(0, answers)] { _ = twin.play(step) }
+    for _ in 0..3 { _ = twin.play(:seed(answers)) }
+    _ = twin.play(:set_limits(limits))
+    expect twin.forest().trees[0].room == 1
+
+    outcomes = tasks.map(steps, step => outcome_of(step, twin.send(step)))
+    forest = twin.forest()
+    expect [[0, 1], [1, 0]].any(order => {
+      var model = copy twin.model
+      order.all(at => model.apply(steps[at]) == outcomes[at]) and model.forest() == forest
+    })
   })
 }
