@@ -102,6 +102,20 @@ test "an exclusion erases the answers, and keeps the recruits' ancestry" {
   })
 }
 
+test "a late retry of an interview doesn't bring excluded answers back" {
+  with_server(() => {
+    study = new_study()
+    client = study.researcher.client.with_header("idempotency-key", "k")
+    (path, body) = ("{study.path}/seeds", `{"answers":{"food":"curry"}}`)
+    first = client.post(path, body)
+    _ = study.exclude(first.int_at("id"))
+
+    retried = client.post(path, body)
+    expect retried.body == first.body and not retried.contains("curry")
+    expect study.get("/questions/food/influence").json_at("counts") == "[0,0]"
+  })
+}
+
 test "an exclusion frees a place in the tree, but not the code that was used" {
   with_server(() => {
     study = new_study(Limits { ..roomy, max_tree_percent: 2 })
