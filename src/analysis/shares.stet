@@ -24,6 +24,9 @@ pub fn shares_of(counts: [Int]) -> List<Share> {
 
 // Returns the largest difference in any one choice's share.
 pub fn distance(a: [Share], b: [Share]) -> Share {
+  claim every i in 0..a.size { a[i] - b[i] <= result and b[i] - a[i] <= result }
+  claim result == 0 or any i in 0..a.size { a[i] - b[i] == result or b[i] - a[i] == result }
+
   var largest: Share = 0
   for choice, share_in_a in a { largest = max(largest, (share_in_a - b[choice]).abs()) }
   largest

@@ -36,6 +36,30 @@ pub data Spread {
 pub Spread is Json { writes_null = true }
 
 pub fn judge(questions: [Question], interviews: [Interview], max_tree_percent: Percent) -> Spread {
+  // Each question is judged by its own answers.
+  claim result.questions.size == questions.size
+  claim every at in 0..questions.size {
+    is_about(result.questions[at], questions[at], at, interviews)
+  }
+
+  // The numbers are written out as README.md has them, so that a changed constant is noticed.
+  claim result.concerns.has(:near_seeds)
+    == (interviews.is_empty()
+      or interviews.count(each => each.generation >= 3) * 2 < interviews.size)
+  claim result.concerns.has(:oversized_tree) == (result.oversized_trees.size > 0)
+  claim every seed_id: Int {
+    result.oversized_trees.has(seed_id)
+      == (tree_size(interviews, seed_id) * 100 > max_tree_percent * interviews.size)
+  }
+
+  // One question is enough to hold a survey back.
+  claim result.concerns.has(:unsettled) == result.questions.any(each => each.settled_at is none)
+  claim result.concerns.has(:dominated)
+    == result.questions.any(each => each.dominant_seed_id is not none)
+  claim result.concerns.has(:closed_groups)
+    == result.questions.any(each => (each.homophily else 0) > 0.7)
+  claim result.has_spread == result.concerns.is_empty()
+
   beyond = interviews.count(interview => interview.generation > last_generation_in_circle)
   oversized_trees = oversized(interviews, max_tree_percent)
   findings = List.filled_by(questions.size, at => examine(questions[at], at, interviews))
@@ -61,10 +85,26 @@ pub fn judge(questions: [Question], interviews: [Interview], max_tree_percent: P
 
 // Codes are rationed by the planned size, so a tree can be oversized until the others catch up.
 fn oversized(interviews: [Interview], max_tree_percent: Percent) -> List<Int> {
+  claim every seed_id: Int {
+    result.has(seed_id)
+      == (tree_size(interviews, seed_id) * 100 > max_tree_percent * interviews.size)
+  }
+
   var sizes = Map<Int, Int>()
-  for interview in interviews { sizes.increment(interview.seed_id) }
+  for at, interview in interviews {
+    invariant every seed_id: Int {
+      (sizes.get(seed_id) else 0) == tree_size(interviews[..at], seed_id)
+    }
+
+    sizes.increment(interview.seed_id)
+  }
+
   sizes.retain((_, size) => size * 100 > max_tree_percent * interviews.size)
   sizes.keys().sorted()
+}
+
+spec fn tree_size(interviews: [Interview], seed_id: Int) -> Int {
+  interviews.count(interview => interview.seed_id == seed_id)
 }
 
 fn examine(question: Question, at: Size, interviews: [Interview]) -> Finding {
@@ -75,4 +115,13 @@ fn examine(question: Question, at: Size, interviews: [Interview]) -> Finding {
     dominant_seed_id: influence.weigh(choices, observations).dominant_seed_id,
     homophily: homophily.measure(choices, observations).overall.index,
   }
+}
+
+// The finding says what this question's own reports do.
+spec fn is_about(finding: Finding, question: Question, at: Size, interviews: [Interview]) -> Bool {
+  (choices, observations) = (question.labels(), sample.observe(interviews, at))
+  finding.key == question.key
+    and finding.settled_at == generations.track(choices, observations).settled_at
+    and finding.dominant_seed_id == influence.weigh(choices, observations).dominant_seed_id
+    and finding.homophily == homophily.measure(choices, observations).overall.index
 }
