@@ -6,7 +6,7 @@ import ./shares { Share, distance, shares_of, tolerance }
 // Each list has an item for each choice.
 pub data Generation is Json {
   generation: Int,
-  counts: List<Int>,
+  counts: List<Size>,
   shares: List<Share>,
   cumulative_shares: List<Share>,  // Of this generation and all before it.
   gap: Share,                      // How far those are from the whole sample's.
@@ -45,9 +45,26 @@ pub fn track(choices: [Text], observations: [Observation]) -> Trend {
 // generation always agrees with the whole, and a few stragglers can't move it. So this is none
 // unless a quarter of the answers came later, and had the chance to change it.
 fn settled_at(generations: [Generation]) -> Int? {
+  // It's the earliest generation that qualifies, if any does.
+  claim match result {
+    some(settled) => any at in 0..generations.size {
+      generations[at].generation == settled
+        and is_settled_from(generations, at)
+        and every earlier in 0..at { not is_settled_from(generations, earlier) }
+    }
+    none => every at in 0..generations.size { not is_settled_from(generations, at) }
+  }
+
   first = (generations.find_last_where(each => each.gap > tolerance) else -1) + 1
   later = answers_in(generations[first + 1..])
   if later * 4 >= answers_in(generations) { generations[first].generation } else { none }
+}
+
+spec fn is_settled_from(generations: [Generation], at: Int) -> Bool {
+  0 <= at < generations.size
+    and every later in at..generations.size { generations[later].gap <= 0.05 }
+    and generations[at + 1..].sum(each => each.counts.sum()) * 4
+      >= generations.sum(each => each.counts.sum())
 }
 
 fn answers_in(generations: [Generation]) -> Int { generations.sum(each => each.counts.sum()) }

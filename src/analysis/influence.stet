@@ -5,7 +5,7 @@ import ./shares { Share, distance, share, shares_of, tolerance }
 
 pub data Contribution {
   seed_id: Int,
-  counts: List<Int>,
+  counts: List<Size>,
   share_of_answers: Share,
 
   // The result without this tree, and how far that is from the whole sample's. They're none if no
@@ -18,7 +18,7 @@ pub Contribution is Json { writes_null = true }
 
 pub data Influence {
   choices: List<Text>,
-  counts: List<Int>,
+  counts: List<Size>,
   shares: List<Share>?,
   dominant_seed_id: Int?,
   trees: List<Contribution>,  // Only those that have answers.
@@ -27,6 +27,12 @@ pub data Influence {
 pub Influence is Json { writes_null = true }
 
 pub fn weigh(choices: [Text], observations: [Observation]) -> Influence {
+  claim every seed_id: Int {
+    if observations.count(each => each.seed_id == seed_id) * 2 > observations.size {
+      result.dominant_seed_id is not none
+    }
+  }
+
   counts = sample.tally(choices.size, observations)
   by_seed = sample.tally_by(choices.size, observations, each => each.seed_id)
   trees = by_seed.map(((seed_id, own)) => contribution(seed_id, own, counts))
@@ -39,7 +45,7 @@ pub fn weigh(choices: [Text], observations: [Observation]) -> Influence {
   }
 }
 
-fn contribution(seed_id: Int, own: [Int], whole: [Int]) -> Contribution {
+fn contribution(seed_id: Int, own: [Size], whole: [Size]) -> Contribution {
   others = List.filled_by(whole.size, choice => whole[choice] - own[choice])
   shares_without = if others.sum() > 0 { some(shares_of(others)) } else { none }
   Contribution {
@@ -54,12 +60,29 @@ fn contribution(seed_id: Int, own: [Int], whole: [Int]) -> Contribution {
 // A tree dominates if it gave most of the answers. Failing that, the one whose removal would move
 // the result furthest does, if that's by more than the tolerance.
 fn dominant_seed(trees: [Contribution], answers: Int) -> Int? {
+  claim (result is not none)
+    == trees.any(tree => tree.counts.sum() * 2 > answers or (tree.shift else 0) > 0.05)
+  claim if result is some(seed_id) {
+    any tree in trees {
+      tree.seed_id == seed_id
+        and (tree.counts.sum() * 2 > answers or every other in trees {
+          other.counts.sum() * 2 <= answers and (other.shift else 0) <= (tree.shift else 0)
+        })
+    }
+  }
+
   if trees.first_where(tree => tree.counts.sum() * 2 > answers) is some(majority) {
     return majority.seed_id
   }
 
   var dominant: Int? = none, furthest = tolerance
-  for tree in trees {
+  for at, tree in trees {
+    invariant furthest >= tolerance and (dominant is none) == (furthest == tolerance)
+    invariant every seen in trees[..at] { (seen.shift else 0) <= furthest }
+    invariant if dominant is some(seed_id) {
+      any seen in trees[..at] { seen.seed_id == seed_id and seen.shift == some(furthest) }
+    }
+
     if tree.shift is some(shift) and shift > furthest {
       dominant = tree.seed_id
       furthest = shift

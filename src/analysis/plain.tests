@@ -32,7 +32,7 @@ fn Poll.choice_of(self, person: Interview) -> Int {
   person.answers[@at] else panic("everyone in a poll answered")
 }
 
-fn Poll.counts(self) -> List<Int> {
+fn Poll.counts(self) -> List<Size> {
   List.filled_by(@question.choices.size, choice => {
     @people.count(person => @choice_of(person) == choice)
   })

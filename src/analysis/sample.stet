@@ -10,6 +10,10 @@ pub data Interview is Row {
   answers: Answers,
 }
 
+pub spec fn Interview.has_answered(self, question: Size) -> Bool {
+  question < @answers.size and @answers[question] is not none
+}
+
 // One answer to a question, and where in the recruitment it came from.
 pub data Observation {
   seed_id: Int,
@@ -23,6 +27,18 @@ pub data Observation {
 
 // Returns the answers to the question at this position.
 pub fn observe(interviews: [Interview], question: Size) -> List<Observation> {
+  // Each answer appears once, in its own tree and generation.
+  claim result.map(each => (each.seed_id, each.generation, some(each.choice)))
+    == interviews
+      .filter(each => each.has_answered(question))
+      .map(each => (each.seed_id, each.generation, each.answers[question]))
+
+  claim result.size == interviews.count(each => each.has_answered(question))
+  claim every seed_id: Int {
+    result.count(each => each.seed_id == seed_id)
+      == interviews.count(each => each.seed_id == seed_id and each.has_answered(question))
+  }
+
   choices = Map.of(interviews, interview => (interview.id, interview.answers[question]))
   interviews.filter_map(interview => Observation {
     seed_id: interview.seed_id,
@@ -37,8 +53,13 @@ pub fn observe(interviews: [Interview], question: Size) -> List<Observation> {
 }
 
 // Counts how many made each of the `choices`.
-pub fn tally(choices: Size, observations: [Observation]) -> List<Int> {
-  var counts = List.filled(choices, 0)
+pub fn tally(choices: Size, observations: [Observation]) -> List<Size> {
+  claim result.size == choices and result.sum() == observations.size
+  claim every choice in 0..choices {
+    result[choice] == observations.count(each => each.choice == choice)
+  }
+
+  var counts = List.filled(choices, Size(0))
   for observation in observations { counts[observation.choice] += 1 }
   counts
 }
@@ -48,7 +69,12 @@ pub fn tally_by(
   choices: Size,
   observations: [Observation],
   key: fn(Observation) -> Int,
-) -> List<(Int, List<Int>)> {
+) -> List<(Int, List<Size>)> {
+  claim every observation in observations { result.any(entry => entry.0 == key(observation)) }
+  claim every entry in result {
+    entry.1.sum() == observations.count(each => key(each) == entry.0)
+  }
+
   groups = observations.group_by(key)
   groups.map((value, group) => (value, tally(choices, group))).sorted_by(entry => entry.0)
 }

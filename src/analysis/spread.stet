@@ -60,6 +60,13 @@ pub fn judge(questions: [Question], interviews: [Interview], max_tree_percent: P
     == result.questions.any(each => (each.homophily else 0) > 0.7)
   claim result.has_spread == result.concerns.is_empty()
 
+  // A result that mostly came from one starting person is never passed off as having spread.
+  claim every at in 0..questions.size {
+    every seed_id: Int {
+      not (result.has_spread and gave_most_answers(interviews, seed_id, at))
+    }
+  }
+
   beyond = interviews.count(interview => interview.generation > last_generation_in_circle)
   oversized_trees = oversized(interviews, max_tree_percent)
   findings = List.filled_by(questions.size, at => examine(questions[at], at, interviews))
@@ -108,6 +115,10 @@ spec fn tree_size(interviews: [Interview], seed_id: Int) -> Int {
 }
 
 fn examine(question: Question, at: Size, interviews: [Interview]) -> Finding {
+  claim every seed_id: Int {
+    if gave_most_answers(interviews, seed_id, at) { result.dominant_seed_id is not none }
+  }
+
   (choices, observations) = (question.labels(), sample.observe(interviews, at))
   Finding {
     key: question.key,
@@ -115,6 +126,11 @@ fn examine(question: Question, at: Size, interviews: [Interview]) -> Finding {
     dominant_seed_id: influence.weigh(choices, observations).dominant_seed_id,
     homophily: homophily.measure(choices, observations).overall.index,
   }
+}
+
+spec fn gave_most_answers(interviews: [Interview], seed_id: Int, at: Size) -> Bool {
+  interviews.count(each => each.seed_id == seed_id and each.has_answered(at)) * 2
+    > interviews.count(each => each.has_answered(at))
 }
 
 // The finding says what this question's own reports do.
