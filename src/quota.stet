@@ -40,6 +40,7 @@ pub fn Standing.room_in(self, tree: Tree) -> Size {
   spec whole = max(@limits.planned_size, @sample_size)
   claim result == 0
     or (tree.size + tree.open_codes + result) * 100 <= @limits.max_tree_percent * whole
+  claim (tree.size + tree.open_codes + result + 1) * 100 > @limits.max_tree_percent * whole
 
   max(@permitted_tree_size() - tree.potential_size(), 0)
 }
@@ -47,12 +48,14 @@ pub fn Standing.room_in(self, tree: Tree) -> Size {
 pub fn Standing.allowance_left(self, holder: Holder) -> Size {
   claim result == 0
     or (not holder.is_excluded and holder.codes_spent + result <= @limits.codes_per_respondent)
+  claim holder.is_excluded or holder.codes_spent + result >= @limits.codes_per_respondent
 
   if holder.is_excluded { 0 } else { max(@limits.codes_per_respondent - holder.codes_spent, 0) }
 }
 
 pub fn Standing.codes_left(self) -> Size {
   claim result == 0 or @codes_spent + result <= @limits.code_budget
+  claim @codes_spent + result >= @limits.code_budget
 
   max(@limits.code_budget - @codes_spent, 0)
 }

@@ -10,6 +10,19 @@ pub fn allocate(standing: Standing, forest: [Branches], codes: Size) -> List<Lis
   claim result.sum(grants => grants.sum()) <= min(codes, standing.codes_left())
   claim every i in 0..forest.size { fits(standing, forest[i], result[i]) }
 
+  // A code is only held back if no tree could take it.
+  claim result.sum(grants => grants.sum()) == min(codes, standing.codes_left())
+    or every i in 0..forest.size { not has_room_left(standing, forest[i], result[i]) }
+
+  // No tree is given a code that should have gone to a smaller one.
+  claim every i in 0..forest.size {
+    every j in 0..forest.size {
+      if result[i].sum() > 0 and has_room_left(standing, forest[j], result[j]) {
+        size_with(forest[i].tree, result[i]) <= size_with(forest[j].tree, result[j]) + 1
+      }
+    }
+  }
+
   demands = forest.map(branches => Demand {
     size: branches.tree.potential_size(),
     room: min(standing.room_in(branches.tree), allowances(standing, branches).sum()),
@@ -19,7 +32,8 @@ pub fn allocate(standing: Standing, forest: [Branches], codes: Size) -> List<Lis
 
   var planned = List<List<Size>>()
   for i, branches in forest {
-    invariant planned.sum(grants => grants.sum()) <= portions[..i].sum()
+    invariant planned.sum(grants => grants.sum()) == portions[..i].sum()
+    invariant planned.size == i and every done in 0..i { planned[done].sum() == portions[done] }
 
     planned.push(fill_in_order(allowances(standing, branches), portions[i]))
   }
@@ -33,6 +47,13 @@ spec fn fits(standing: Standing, branches: Branches, grants: [Size]) -> Bool {
     and grants.sum() <= standing.room_in(branches.tree)
     and every i in 0..grants.size { grants[i] <= standing.allowance_left(branches.holders[i]) }
 }
+
+spec fn has_room_left(standing: Standing, branches: Branches, grants: [Size]) -> Bool {
+  grants.sum() < standing.room_in(branches.tree)
+    and grants.sum() < branches.holders.sum(holder => standing.allowance_left(holder))
+}
+
+spec fn size_with(tree: Tree, grants: [Size]) -> Int { tree.size + tree.open_codes + grants.sum() }
 
 fn allowances(standing: Standing, branches: Branches) -> List<Size> {
   branches.holders.map(holder => standing.allowance_left(holder))
@@ -64,11 +85,24 @@ fn Demand.codes_to_reach(self, level: Int) -> Size { min(max(level - @size, 0), 
 fn level_up(demands: [Demand], codes: Size) -> List<Size> {
   claim result.size == demands.size and result.sum() <= codes
   claim every i in 0..demands.size { result[i] <= demands[i].room }
+  claim result.sum() == codes or every i in 0..demands.size { result[i] == demands[i].room }
+  claim every i in 0..demands.size {
+    every j in 0..demands.size {
+      if result[i] > 0 and result[j] < demands[j].room {
+        demands[i].size + result[i] <= demands[j].size + result[j] + 1
+      }
+    }
+  }
 
   level = highest_level(demands, codes)
   var given = List<Size>(), spare = codes - demands.sum(demand => demand.codes_to_reach(level))
   for at, demand in demands {
     invariant given.sum() + spare + demands[at..].sum(each => each.codes_to_reach(level)) == codes
+    invariant given.size == at and every i in 0..at {
+      demands[i].codes_to_reach(level) <= given[i] <= demands[i].codes_to_reach(level + 1)
+    }
+
+    invariant spare == 0 or given.sum() == demands[..at].sum(each => each.codes_to_reach(level + 1))
 
     due = demand.codes_to_reach(level)
     extra = min(demand.codes_to_reach(level + 1) - due, spare)
@@ -82,11 +116,16 @@ fn level_up(demands: [Demand], codes: Size) -> List<Size> {
 // Returns the largest size that `codes` can bring every tree up to, as far as each has room.
 fn highest_level(demands: [Demand], codes: Size) -> Int {
   claim demands.sum(demand => demand.codes_to_reach(result)) <= codes
+  claim demands.sum(demand => demand.codes_to_reach(result + 1)) > codes
+    or every demand in demands { demand.size + demand.room <= result }
 
   var low = 0, high = demands.map(demand => demand.size + demand.room).max() else 0
   while low < high {
     // The search only ever raises `low` to a level that the codes can pay for.
     invariant demands.sum(demand => demand.codes_to_reach(low)) <= codes
+    invariant low <= high
+    invariant demands.sum(demand => demand.codes_to_reach(high + 1)) > codes
+      or every demand in demands { demand.size + demand.room <= high }
 
     middle = high - (high - low) / 2
     if demands.sum(demand => demand.codes_to_reach(middle)) <= codes {
