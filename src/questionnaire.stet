@@ -38,6 +38,23 @@ pub type Answers = List<Size?>
 pub type BadAnswer = unknown_question | unknown_choice(Text)
 
 pub fn read_answers(questions: [Question], worded: WordedAnswers) -> Answers {
+  // No answer is made up, or saved as another choice or under another question.
+  claim if succeeds {
+    result.size == questions.size and every at in 0..questions.size {
+      if result[at] is some(choice) {
+        choice < questions[at].choices.size
+          and worded.get(questions[at].key) == some(questions[at].choices[choice])
+      }
+    }
+  }
+
+  // Nor is one dropped.
+  claim if succeeds {
+    every key, _ in worded {
+      any at in 0..questions.size { questions[at].key == key and result[at] is not none }
+    }
+  }
+
   var answers = List<Size?>.filled(questions.size, none)
   for key, label in worded {
     at = questions.find_where(question => question.key == key) else fail BadAnswer.unknown_question
