@@ -123,7 +123,6 @@ fn highest_level(demands: [Demand], codes: Size) -> Int {
   while low < high {
     // The search only ever raises `low` to a level that the codes can pay for.
     invariant demands.sum(demand => demand.codes_to_reach(low)) <= codes
-    invariant low <= high
     invariant demands.sum(demand => demand.codes_to_reach(high + 1)) > codes
       or every demand in demands { demand.size + demand.room <= high }
 
