@@ -21,6 +21,10 @@ pub data Trend {
 pub Trend is Json { writes_null = true }
 
 pub fn track(choices: [Text], observations: [Observation]) -> Trend {
+  // The verdict follows from the numbers that are shown beside it.
+  claim (result.settled_at is none)
+    == every at in 0..result.generations.size { not is_settled_from(result.generations, at) }
+
   if observations.is_empty() { return Trend { choices, generations: [], settled_at: none } }
 
   whole = shares_of(sample.tally(choices.size, observations))

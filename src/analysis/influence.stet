@@ -27,6 +27,11 @@ pub data Influence {
 pub Influence is Json { writes_null = true }
 
 pub fn weigh(choices: [Text], observations: [Observation]) -> Influence {
+  // The verdict follows from the numbers that are shown beside it.
+  claim (result.dominant_seed_id is not none) == result.trees.any(
+    tree => tree.counts.sum() * 2 > observations.size or (tree.shift else 0) > 0.05
+  )
+
   claim every seed_id: Int {
     if observations.count(each => each.seed_id == seed_id) * 2 > observations.size {
       result.dominant_seed_id is not none
