@@ -11,17 +11,22 @@
   before it has reached its share. Withdrawing its unused codes frees the room.
 - **Do an excluded respondent's unused codes still work?** They do, since the spec treats that
   person's recruits as real. A researcher can withdraw them.
+- **Must an exclusion also erase what's kept for retries?** It doesn't today. An interview that's
+  sent with an `Idempotency-Key` leaves a hash of the request, which lasts a day. Until then, whoever
+  has that account's token and that key can test a guess at the excluded answers, and so might
+  someone who can read the database. Marking the two interview routes `sensitive` would store no
+  hash, but a retry would then get 409 in place of the respondent's id.
 - **When has a survey "spread"?** The spec gives no test. The one in README.md is this program's
   own, and a methodologist should look at its thresholds.
 
 ## Rules that must always hold
 
-1. A code admits one respondent, and never a second.
+1. A code admits one respondent, and never a second. It stays with its holder, and is never deleted.
 2. A recruit is in their recruiter's tree, exactly one generation later.
 3. An excluded response's answers are gone, and count in no result. Nobody's ancestry ever changes.
 4. No new code goes to a tree that has reached its permitted share of the sample.
-5. No code is issued beyond a respondent's allowance or the study's budget, and the plan for the
-   remaining codes never suggests one that would be refused.
+5. No code is issued to an excluded respondent, or beyond a respondent's allowance or the study's
+   budget. The plan for the remaining codes never suggests one that would be refused.
 6. Only a study's team can see or change it, each as their role allows.
 
 ## Other rules

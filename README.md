@@ -80,19 +80,44 @@ that tree to the latest generation. No report can notice a group that nobody has
 
 ## What's proved, and what's tested
 
-**Proved,** for any counts of respondents and codes:
+**Proved about codes,** for any counts of respondents and codes:
 - The decision to issue codes refuses a tree that has reached its share, or would pass it if all its
   codes were used. It also refuses an excluded respondent, and anything beyond a respondent's
   allowance or the study's budget. It refuses nothing else.
-- The sharing out of codes for a plan stays within all of those limits.
+- The sharing out of codes for a plan stays within all of those limits. It holds a code back only if
+  no tree could take it. Counting unused codes, a tree that it gives codes to ends up at most one
+  larger than any tree that could have taken more.
 
-The SQL that supplies those counts, and the routes that act on the answers, are only tested.
+These proofs stop at the counts. The SQL that supplies them, the routes that act on the answers, and
+who comes first within a tree are only tested.
 
-**Checked by the database on every write:** a code admits one respondent. A recruit is in their
-recruiter's tree, one generation later. An excluded response has no answers, and ancestry never
-changes. A new code is within the tree's share, the allowance and the budget.
+**Proved about results,** for any sample:
+- A survey never `has_spread` if one tree gave over half of the answers to any question.
+- It `has_spread` exactly when it has no concerns. `near_seeds` and `oversized_tree` follow the table
+  above. So do the other three, from the gaps, shifts and homophily index in each question's own
+  reports, and one question is enough to raise any of them.
+- When an interview's answers are accepted, each is read as the choice that was given, under its own
+  question. None is dropped or made up.
 
-**Only tested:** the reports' numbers, that a plan is even and uses all the codes it can, who may see
-and change what, and races, crashes and retries. slow/largest_study.py builds a study of the largest
-size, 21,000 people with 50 answers each. A write then takes up to about 30 ms, and a report up to
-a second.
+Working out those gaps, shifts and indexes is only tested, as are the reports' other numbers. So is
+the SQL that saves answers and loads the sample, and that the verdict is given the study's own limit.
+No proof says that a request can't fail or panic.
+
+**Checked by the database on every write,** which isn't a proof:
+- A code admits one respondent, and a recruit is in their recruiter's tree, one generation later.
+- An excluded response has no answers. Nobody's study or ancestry ever changes, and no respondent is
+  deleted. A question is never edited or deleted.
+- A new code is within the tree's share, the allowance and the budget, and its holder hasn't been
+  excluded. A code closes once, stays with its holder, and is never deleted.
+- A study has a researcher.
+
+**Only tested:**
+- Drawn histories of issuing, using, withdrawing, excluding and changing limits are played on the
+  server and on a plain model. Each refusal, the trees, the plan and the reports have to agree.
+- The reports are compared with a plain version, on drawn surveys of up to 150 people.
+- Who may see and change what is tried on every route. Two more tests look for any reply that tells
+  an interviewer what someone answered, or tells another study that someone was recruited. They don't
+  look at timing.
+- Races, crashes and retries, including pairs of writes that compete for a tree's last place.
+- slow/largest_study.py builds a study of the largest size, 21,000 people with 50 answers each. A
+  write then takes up to about 30 ms, and a report up to a second.
