@@ -34,9 +34,9 @@ def is_up(port):
 
 
 @contextlib.contextmanager
-def running(port=PORT):
+def running(port=PORT, **changed_settings):
     """Runs a copy of the program, and kills it at the end."""
-    settings = {**os.environ, "PORT": str(port), "ADMIN_TOKEN": ADMIN_TOKEN}
+    settings = {**os.environ, "PORT": str(port), "ADMIN_TOKEN": ADMIN_TOKEN, **changed_settings}
     server = subprocess.Popen([os.environ["PROGRAM"]], env=settings)
     try:
         deadline = time.monotonic() + 60
