@@ -1,15 +1,16 @@
 #!/usr/bin/env python3
-"""Checks that a study of the largest size gets quick answers, even if Postgres plans badly."""
+"""Checks that a study of the largest size gets quick answers, however badly Postgres plans."""
 import os
 import subprocess
 
 from service import must, new_study, running
 
-SEEDS, CODES = 1_000, 20_000
+SEEDS, CODES = 999, 19_998  # This leaves room for the writes below.
 QUESTIONS = [{"key": "food", "prompt": "What do you sell?", "choices": ["tacos", "curry"]}]
 DATABASE_URL = os.environ["DATABASE_URL"]
 
-# Going through a study once takes a fiftieth of this.
+# Going through a table a few times takes a small part of this. Doing so for each respondent, or
+# for each tree, takes far longer.
 STATEMENT_TIMEOUT = "3s"
 
 
@@ -20,7 +21,7 @@ def run_sql(statements):
 def add_largest_study():
     """Returns a token and a path. Each seed starts a chain, and every code has been used."""
     token, study = new_study(
-        QUESTIONS, planned_size=CODES, max_tree_percent=100, codes_per_respondent=3, code_budget=CODES
+        QUESTIONS, planned_size=20_000, max_tree_percent=100, codes_per_respondent=3, code_budget=20_000
     )
     # The routes would take minutes to record these, and so would the rules' triggers to check them.
     run_sql(f"""
@@ -44,6 +45,31 @@ def add_largest_study():
     return token, study
 
 
+def call_each_route(token, study):
+    """Calls every route that reaches a study's respondents or codes."""
+    seed = must(token, "POST", study + "/seeds", {"answers": {"food": "tacos"}})["id"]
+    used, lost = must(token, "POST", f"{study}/respondents/{seed}/codes", {"count": 2})["codes"]
+    recruit = must(token, "POST", study + "/respondents", {"code": used, "answers": {}})["id"]
+    must(token, "DELETE", f"{study}/codes/{lost}")
+    must(token, "POST", f"{study}/respondents/{recruit}/exclusion", {"reason": "has no truck"})
+
+    for path in [
+        "/respondents",
+        f"/respondents/{recruit}",
+        "/codes?status=used",
+        f"/codes/{used}",
+        "/trees/1",
+        "/questions/food/homophily",
+        "/questions/food/generations",
+        "/questions/food/influence",
+        "/spread",
+    ]:
+        must(token, "GET", study + path)
+
+    assert must(token, "GET", study + "/trees")["sample_size"] == SEEDS + CODES + 1
+    assert must(token, "GET", study + "/code-plan")["codes_planned"] == 1
+
+
 def running_with(**options):
     """Runs the server with these settings of Postgres's, and a limit on each statement's time."""
     flags = "%20".join(f"-c%20{name}%3D{value}" for name, value in options.items())
@@ -56,9 +82,15 @@ def running_with(**options):
 with running():
     run_sql("alter table code set (autovacuum_enabled = off)")
     run_sql("alter table respondent set (autovacuum_enabled = off)")
-    add_largest_study()
+    older = [add_largest_study() for _ in range(5)]
     run_sql("analyze code, respondent")
-    token, study = add_largest_study()
+    new = add_largest_study()
 
 with running_with():
-    assert must(token, "GET", study + "/code-plan")["codes_left"] == 0
+    call_each_route(*new)
+
+# No statement may count on a good plan, so here each gets the worst: no index, and only nested
+# loops. Postgres would take these for statements that are worth compiling, hence `jit`.
+shortcuts = ["indexscan", "indexonlyscan", "bitmapscan", "hashjoin", "mergejoin", "memoize"]
+with running_with(jit="off", **{f"enable_{name}": "off" for name in shortcuts}):
+    call_each_route(*older[0])
