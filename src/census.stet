@@ -14,16 +14,29 @@ pub fn standing(edit tx: Tx, member: Member) -> Standing {
     """))
 }
 
+// A respondent, who has no `status`, or one of the codes that they hold.
+data Entry is Row { id: Int, seed_id: Int, generation: Size, is_excluded: Bool, status: Text? }
+
+// The counts below group these, and don't join the two tables. Postgres can take a new study to be
+// empty, and then plans a join by going through all of its codes again for each respondent.
+fn entries(member: Member) -> sql.Rows<Entry> {
+  """
+    select id, seed_id, generation, excluded_because is not null as is_excluded, null as status
+    from {member.respondents()}
+    union all
+    select holder_id, seed_id, 0, false, status from {member.codes()}
+    """
+}
+
 // A tree's depth is its last generation.
 pub data CountedTree is Row { tree: Tree, excluded: Size, depth: Size }
 
 pub fn trees(member: Member) -> sql.Rows<CountedTree> {
   """
-    select seed_id, count(*) filter (where excluded_because is null) as size,
-      count(excluded_because) as excluded, max(generation) as depth,
-      (select count(*) from {member.codes()}
-        where code.seed_id = respondent.seed_id and status = 'open') as open_codes
-    from {member.respondents()} group by seed_id
+    select seed_id, count(*) filter (where status is null and not is_excluded) as size,
+      count(*) filter (where is_excluded) as excluded, max(generation) as depth,
+      count(*) filter (where status = 'open') as open_codes
+    from {entries(member)} group by seed_id
     """
 }
 
@@ -35,12 +48,10 @@ pub data Candidate is Row { holder: Holder, generation: Size, has_withdrawn_code
 
 pub fn candidates(member: Member) -> sql.Rows<Candidate> {
   """
-    select id, seed_id, generation, excluded_because is not null as is_excluded,
-      codes_spent, codes_withdrawn > 0 as has_withdrawn_code
-    from {member.respondents()}, lateral (
-      select count(*) filter (where status <> 'withdrawn') as codes_spent,
-        count(*) filter (where status = 'withdrawn') as codes_withdrawn
-      from {member.codes()} where holder_id = respondent.id) held
+    select id, seed_id, max(generation) as generation, bool_or(is_excluded) as is_excluded,
+      count(*) filter (where status <> 'withdrawn') as codes_spent,
+      count(*) filter (where status = 'withdrawn') > 0 as has_withdrawn_code
+    from {entries(member)} group by id, seed_id
     """
 }
 
