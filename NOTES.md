@@ -4,8 +4,9 @@
 
 - **A share of which sample?** The first seed is 100% of the sample so far, so by that measure no
   study could hand out its first code. A tree's share is therefore taken of the study's
-  `planned_size`, or of the actual sample once that is larger. To go by the actual sample from
-  early on, set a small `planned_size`.
+  `planned_size`, or of the actual sample once that is larger. So with 300 planned and a limit of
+  30%, a tree that has 89 of the first 92 people still gets a code. A small `planned_size` goes by
+  the actual sample sooner, but one that's too small leaves no tree any room until it's raised.
 - **Do unused codes count toward a tree's share?** The spec doesn't say. They do here, or a tree just
   under its share could be given enough codes to go far past it. So a tree can be refused a little
   before it has reached its share. Withdrawing its unused codes frees the room.
@@ -15,9 +16,15 @@
   sent with an `Idempotency-Key` leaves a hash of the request, which lasts a day. Until then, whoever
   has that account's token and that key can test a guess at the excluded answers, and so might
   someone who can read the database. Marking the two interview routes `sensitive` would store no
-  hash, but a retry would then get 409 in place of the respondent's id.
+  hash, but a retry would then get 409 in place of the respondent's id. Keys of the program's own
+  (`tx.once`) could leave the answers out and keep retries, but they don't see the keys that are
+  already stored, so a seed whose retry crossed that upgrade would be recorded twice.
 - **When has a survey "spread"?** The spec gives no test. The one in README.md is this program's
   own, and a methodologist should look at its thresholds.
+- **Should `closed_groups` look further than the overall index?** It doesn't today, so each of these
+  can pass as having spread. A fifth of the sample only ever invites its own kind, while the rest
+  mix. Every recruiter and recruit gives the same answer, as they would to a screening question. Or
+  no recruiter and recruit both answered.
 
 ## Rules that must always hold
 
@@ -46,8 +53,8 @@
   seed, and to the newer respondent.
 - Each question has one answer from fixed choices, and may be skipped. Neither questions nor
   recorded answers can be edited.
-- A study has at most 50 questions of 20 choices, 1,000 seeds, a budget and a planned size of
-  20,000, and 10 codes for each respondent.
+- A study has at most 50 questions of 20 choices, 1,000 seeds including excluded ones, a budget and
+  a planned size of 20,000, and 10 codes for each respondent.
 - A study always keeps a researcher, who may put any account on its team without asking. Anyone
   who isn't on the team gets 404, including the operator.
 - A new token ends the account's last one.
