@@ -65,7 +65,9 @@ or `tree_full`.
 
 Shares run from 0 to 1, are in the order of the question's choices, and aren't weighted by how many
 people a respondent knows. The homophily `index` is 1 if people only invite their own kind, 0 at
-chance and -1 if they never do. A survey `has_spread` when it has none of these `concerns`:
+chance and -1 if they never do. It's null if no recruiter and recruit both answered, or if every
+recruit and recruiter gave the same answer, and it's 0 if no recruit could have matched. A survey
+`has_spread` when it has none of these `concerns`:
 
 | Concern | Meaning |
 |-|-|
@@ -73,7 +75,10 @@ chance and -1 if they never do. A survey `has_spread` when it has none of these 
 | `oversized_tree` | A tree has more than `max_tree_percent` of the sample so far |
 | `unsettled` | A question has no generation from which its cumulative shares stay within 0.05 of the whole sample's, with a quarter of its answers coming later |
 | `dominated` | One tree gave over half of a question's answers, or leaving it out moves a share by over 0.05 |
-| `closed_groups` | A question's homophily index is over 0.7 |
+| `closed_groups` | A question's `overall` homophily index is over 0.7. A null index, or one group's own, doesn't count |
+
+For issuing codes, a tree's permitted share is `max_tree_percent` of the `planned_size`, or of the
+sample so far once that's larger. So early on, a tree can be oversized and still get codes.
 
 The plan gives each code to the smallest tree that has room, counting its unused codes, and within
 that tree to the latest generation. No report can notice a group that nobody has reached.
@@ -81,15 +86,16 @@ that tree to the latest generation. No report can notice a group that nobody has
 ## What's proved, and what's tested
 
 **Proved about codes,** for any counts of respondents and codes:
-- The decision to issue codes refuses a tree that has reached its share, or would pass it if all its
-  codes were used. It also refuses an excluded respondent, and anything beyond a respondent's
-  allowance or the study's budget. It refuses nothing else.
+- The decision to issue codes refuses a tree whose people and unused codes would come to more than
+  its permitted share, which is of the planned size until the sample passes that. It also refuses an
+  excluded respondent, and anything beyond a respondent's allowance or the study's budget. It
+  refuses nothing else.
 - The sharing out of codes for a plan stays within all of those limits. It holds a code back only if
   no tree could take it. Counting unused codes, a tree that it gives codes to ends up at most one
   larger than any tree that could have taken more.
 
-These proofs stop at the counts. The SQL that supplies them, the routes that act on the answers, and
-who comes first within a tree are only tested.
+These proofs stop at the counts. The SQL that supplies them, the routes that act on the answers,
+which reason a refusal gives, and who comes first within a tree are only tested.
 
 **Proved about results,** for any sample:
 - A survey never `has_spread` if one tree gave over half of the answers to any question.
@@ -100,8 +106,8 @@ who comes first within a tree are only tested.
   question. None is dropped or made up.
 
 Working out those gaps, shifts and indexes is only tested, as are the reports' other numbers. So is
-the SQL that saves answers and loads the sample, and that the verdict is given the study's own limit.
-No proof says that a request can't fail or panic.
+saving answers, showing them again and loading the sample, and that the verdict is given the study's
+own limit. No proof says that a request can't fail or panic.
 
 **Checked by the database on every write,** which isn't a proof:
 - A code admits one respondent, and a recruit is in their recruiter's tree, one generation later.
@@ -119,5 +125,7 @@ No proof says that a request can't fail or panic.
   an interviewer what someone answered, or tells another study that someone was recruited. They don't
   look at timing.
 - Races, crashes and retries, including pairs of writes that compete for a tree's last place.
+- The routes for respondents, codes and reports stay quick on a full study, even if Postgres's
+  statistics are stale or it plans badly. test/query_plans.py checks that, and needs `psql`.
 - slow/largest_study.py builds a study of the largest size, 21,000 people with 50 answers each. A
-  write then takes up to about 30 ms, and a report up to a second.
+  write then takes up to about 80 ms, and a report up to a second and a half.
