@@ -1,7 +1,8 @@
 import keys
 import server/scenarios
+import ./questionnaire { Question }
 import ./quota { Limits }
-import ./scenes { new_study, roomy, with_server }
+import ./scenes { Study, new_study, roomy, with_server }
 
 with scenarios, Keys, keys.KeyChecks = scenes.test_keys()
 
@@ -92,5 +93,49 @@ test "a tree is oversized by the study's own limit, as it stands now" {
 
     _ = study.change_limits(`{"max_tree_percent":67}`)
     expect study.get("/spread").json_at("oversized_trees") == "[]"
+  })
+}
+
+// ## Closed groups
+
+table food(initial: Char) -> Str {
+  'T'  => "tacos"
+  'C'  => "curry"
+  else => "pizza"
+}
+
+// Records so many copies of each chain. "TTC" is a seed who sells tacos, their recruit who does
+// too, and that person's recruit, who sells curry.
+fn study_of(chains: [(Int, Str)]) -> Study {
+  study = new_study(
+    Limits { planned_size: 300, max_tree_percent: 30, codes_per_respondent: 3, code_budget: 600 },
+    questions: [Question { key: "food", prompt: "Food?", choices: ["tacos", "curry", "pizza"] }],
+  )
+
+  for (copies, chain) in chains {
+    for _ in 0..copies {
+      var last = study.seed(food(Char(chain[0])))
+      for initial in chain[1..].chars { last = study.recruit(last, food(initial)) }
+    }
+  }
+
+  study
+}
+
+fn expect_verdict(study: Study, closed_choices: Str, concerns: Str) {
+  found = study.get("/spread")
+  expect found.json_at("concerns") == concerns
+  expect found.json_at("has_spread") == "{concerns == "[]"}"
+  expect found.json_at("questions.0.closed_choices") == closed_choices
+}
+
+test "a group that keeps to itself holds a survey back, though everyone else mixes" {
+  with_server(() => {
+    study = study_of([(4, "TTTTTTTTT"), (8, "CCPPCCPPC"), (8, "PPCCPPCCP")])
+    report = study.get("/questions/food/homophily")
+    expect report.json_at("overall.index") == "0.3750"
+    expect report.int_at("groups.0.likeness.pairs") == 32
+    expect report.json_at("groups.0.likeness.index") == "1.0000"
+    expect_verdict(study, `["tacos"]`, `["closed_groups"]`)
   })
 }
