@@ -97,13 +97,15 @@ pub fn Poll.influence(self) -> Influence {
 // The choices of a recruiter and their recruit.
 data Pair { recruiter: Int, recruit: Int }
 
-pub fn Poll.homophily(self) -> Homophily {
-  pairs = @people.filter_map(person => {
+fn Poll.pairs(self) -> List<Pair> {
+  @people.filter_map(person => {
     recruiter = try @people.first_where(other => person.recruiter_id == some(other.id))
     Pair { recruiter: @choice_of(recruiter), recruit: @choice_of(person) }
   })
+}
 
-  choices = @choices()
+pub fn Poll.homophily(self) -> Homophily {
+  (choices, pairs) = (@choices(), @pairs())
   groups = List.filled_by(choices.size, choice => {
     own = pairs.filter(pair => pair.recruiter == choice)
     Group {
@@ -134,6 +136,21 @@ fn likeness(own: [Pair], all: [Pair]) -> Likeness {
   }
 }
 
+// Each of a group's recruiters is tried with every recruit, and chance is the average of those.
+fn Poll.closed_choices(self) -> List<Text> {
+  pairs = @pairs()
+  var closed = List<Text>()
+  for choice, label in @choices() {
+    own = pairs.filter(pair => pair.recruiter == choice)
+    crossings = own.sum(pair => pairs.count(other => other.recruit != pair.recruiter))
+    if (likeness(own, pairs).index else 0) > 0.7 and crossings / pairs.size >= 10 {
+      closed.push(label)
+    }
+  }
+
+  closed
+}
+
 pub fn verdict(questions: [Question], sample: [Interview], max_tree_percent: Int) -> Spread {
   var concerns = Set<Concern>()
   beyond = sample.count(person => person.generation >= 3)
@@ -158,6 +175,7 @@ pub fn verdict(questions: [Question], sample: [Interview], max_tree_percent: Int
     if finding.settled_at is none { concerns.add(:unsettled) }
     if finding.dominant_seed_id is not none { concerns.add(:dominated) }
     if (finding.homophily else 0) > 0.7 { concerns.add(:closed_groups) }
+    if answers.closed_choices().size > 0 { concerns.add(:closed_groups) }
     findings.push(finding)
   }
 
@@ -224,6 +242,21 @@ fn draw_sample(edit rng: random.Rng) -> List<Interview> {
   people.filter(_ => rng.chance(0.9))
 }
 
+// On one question, the first few trees mostly give an answer that the other trees mostly don't.
+fn draw_divided_sample(edit rng: random.Rng) -> List<Interview> {
+  at = rng.below(mixed_questions.size)
+  choices = mixed_questions[at].choices.size
+  (theirs, trees, loyalty) = (rng.below(choices), rng.between(1, 3), 1 - rng.float() / 5)
+  var people = draw_sample(edit rng)
+  for edit person in people {
+    if person.answers[at] is none or not rng.chance(loyalty) { continue }
+    offset = if person.seed_id <= trees { 0 } else { rng.between(1, choices - 1) }
+    person.answers[at] = (theirs + offset) % choices
+  }
+
+  people
+}
+
 test "each report on a question is what the plain version gives" (seed: u64) {
   var rng = random.new(seed)
   people = draw_sample(edit rng)
@@ -249,4 +282,25 @@ test "the drawn surveys raise each concern, and some of them have spread" {
   for concern in Concern.all { expect verdicts.any(found => found.concerns.has(concern)) }
 
   expect verdicts.any(found => found.has_spread)
+}
+
+test "the verdict on a group that keeps to itself is what the plain version gives" (seed: u64) {
+  var rng = random.new(seed)
+  people = draw_divided_sample(edit rng)
+  expect spread.judge(mixed_questions, people, 50) == verdict(mixed_questions, people, 50)
+}
+
+test "the overall index misses groups in the divided surveys, both closed and too small to count" {
+  var rng = random.new(1)
+  samples = List.filled_by(200, _ => draw_divided_sample(edit rng))
+  for at in 0..mixed_questions.size {
+    missed = samples.map(people => poll(mixed_questions, at, people)).filter(answers => {
+      report = answers.homophily()
+      (report.overall.index else 0) <= 0.7
+        and report.groups.any(group => (group.likeness.index else 0) > 0.7)
+    })
+
+    expect missed.any(answers => answers.closed_choices().size > 0)
+    expect missed.any(answers => answers.closed_choices().is_empty())
+  }
 }

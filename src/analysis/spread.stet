@@ -3,9 +3,9 @@ import json { Json }
 import ../questionnaire { Question }
 import ../quota { Percent }
 import ./generations
-import ./homophily
+import ./homophily { Homophily, pairs_from, pairs_in, pairs_into, pairs_within }
 import ./influence
-import ./sample { Interview }
+import ./sample { Interview, Observation }
 import ./shares { Share, share }
 
 // A seed's circle is their friends, and their friends' friends.
@@ -64,6 +64,21 @@ pub fn judge(questions: [Question], interviews: [Interview], max_tree_percent: P
   claim every at in 0..questions.size {
     every seed_id: Int {
       not (result.has_spread and gave_most_answers(interviews, seed_id, at))
+    }
+  }
+
+  // Nor is one whose homophily report shows a closed group.
+  claim every at in 0..questions.size {
+    report = homophily.measure(questions[at].labels(), sample.observe(interviews, at))
+    every choice in 0..report.groups.size {
+      not (result.has_spread and shows_closed(report, choice))
+    }
+  }
+
+  // Nor, whatever the indexes say, is one that recruitment has never mixed.
+  claim every at in 0..questions.size {
+    every choice in 0..questions[at].choices.size {
+      not (result.has_spread and is_cut_off(sample.observe(interviews, at), choice))
     }
   }
 
@@ -126,6 +141,21 @@ fn examine(question: Question, at: Size, interviews: [Interview]) -> Finding {
     dominant_seed_id: influence.weigh(choices, observations).dominant_seed_id,
     homophily: homophily.measure(choices, observations).overall.index,
   }
+}
+
+spec fn shows_closed(report: Homophily, choice: Int) -> Bool {
+  group = report.groups.get(choice) else return false
+  others = report.overall.pairs - report.groups.sum(each => each.recruited.get(choice) else 0)
+  (group.likeness.index else 0) > 0.7 and group.likeness.pairs * others >= 10 * report.overall.pairs
+}
+
+// No invitation crosses into this group or out of it, and there are 20 pairs or more on each side.
+spec fn is_cut_off(observations: [Observation], choice: Int) -> Bool {
+  inside = pairs_within(observations, choice)
+  pairs_from(observations, choice) == inside
+    and pairs_into(observations, choice) == inside
+    and inside >= 20
+    and pairs_in(observations) - inside >= 20
 }
 
 spec fn gave_most_answers(interviews: [Interview], seed_id: Int, at: Size) -> Bool {
