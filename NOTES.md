@@ -21,10 +21,8 @@
   already stored, so a seed whose retry crossed that upgrade would be recorded twice.
 - **When has a survey "spread"?** The spec gives no test. The one in README.md is this program's
   own, and a methodologist should look at its thresholds.
-- **Should `closed_groups` look further than the overall index?** It doesn't today, so each of these
-  can pass as having spread. A fifth of the sample only ever invites its own kind, while the rest
-  mix. Every recruiter and recruit gives the same answer, as they would to a screening question. Or
-  no recruiter and recruit both answered.
+- **Should a null index raise a concern?** It doesn't today, so a survey can pass as having spread if
+  every recruiter and recruit gives the same answer, or if no recruiter and recruit both answered.
 
 ## Rules that must always hold
 
@@ -35,6 +33,9 @@
 5. No code is issued to an excluded respondent, or beyond a respondent's allowance or the study's
    budget. The plan for the remaining codes never suggests one that would be refused.
 6. Only a study's team can see or change it, each as their role allows.
+7. A survey with a closed group, on any question, is never said to have spread.
+8. A choice is in `closed_choices` exactly when that question's homophily report shows its group to
+   be closed.
 
 ## Other rules
 

@@ -75,7 +75,13 @@ recruit and recruiter gave the same answer, and it's 0 if no recruit could have 
 | `oversized_tree` | A tree has more than `max_tree_percent` of the sample so far |
 | `unsettled` | A question has no generation from which its cumulative shares stay within 0.05 of the whole sample's, with a quarter of its answers coming later |
 | `dominated` | One tree gave over half of a question's answers, or leaving it out moves a share by over 0.05 |
-| `closed_groups` | A question's `overall` homophily index is over 0.7. A null index, or one group's own, doesn't count |
+| `closed_groups` | A question has a closed group, or its `overall` homophily index is over 0.7. A null index doesn't count |
+
+A *group* is the recruiters who gave one answer to a question. It's *closed* if its own `index`, as
+the homophily report shows it, is over 0.7, and chance alone would have brought it at least 10
+recruits with another answer. That number is the group's pairs, times the exact share of all the
+question's pairs whose recruit gave another answer. Each of the verdict's `questions` lists its
+closed groups in `closed_choices`, in the question's order.
 
 For issuing codes, a tree's permitted share is `max_tree_percent` of the `planned_size`, or of the
 sample so far once that's larger. So early on, a tree can be oversized and still get codes.
@@ -99,15 +105,20 @@ which reason a refusal gives, and who comes first within a tree are only tested.
 
 **Proved about results,** for any sample:
 - A survey never `has_spread` if one tree gave over half of the answers to any question.
+- Nor does it if any question's homophily report shows a closed group. `closed_choices` has exactly
+  the groups that the report shows to be closed, in order.
+- Nor does it, whatever the indexes are, if there's an answer that 20 or more pairs both gave, that
+  20 or more other pairs didn't give at all, and that no pair is split on.
 - It `has_spread` exactly when it has no concerns. `near_seeds` and `oversized_tree` follow the table
-  above. So do the other three, from the gaps, shifts and homophily index in each question's own
-  reports, and one question is enough to raise any of them.
+  above. So do the other three, from the gaps, shifts, homophily indexes and pairs in each question's
+  own reports, and one question is enough to raise any of them.
 - When an interview's answers are accepted, each is read as the choice that was given, under its own
   question. None is dropped or made up.
 
-Working out those gaps, shifts and indexes is only tested, as are the reports' other numbers. So is
-saving answers, showing them again and loading the sample, and that the verdict is given the study's
-own limit. No proof says that a request can't fail or panic.
+Pairing each recruit with their recruiter's answer is only tested. So is working out those gaps,
+shifts and indexes, and the reports' other numbers. So is saving answers, showing them again and
+loading the sample, and that the verdict is given the study's own limit. No proof says that a request
+can't fail or panic.
 
 **Checked by the database on every write,** which isn't a proof:
 - A code admits one respondent, and a recruit is in their recruiter's tree, one generation later.
@@ -120,7 +131,8 @@ own limit. No proof says that a request can't fail or panic.
 **Only tested:**
 - Drawn histories of issuing, using, withdrawing, excluding and changing limits are played on the
   server and on a plain model. Each refusal, the trees, the plan and the reports have to agree.
-- The reports are compared with a plain version, on drawn surveys of up to 150 people.
+- The reports are compared with a plain version, on drawn surveys of up to 150 people. In some, a few
+  trees keep to an answer of their own.
 - Who may see and change what is tried on every route. Two more tests look for any reply that tells
   an interviewer what someone answered, or tells another study that someone was recruited. They don't
   look at timing.

@@ -139,3 +139,59 @@ test "a group that keeps to itself holds a survey back, though everyone else mix
     expect_verdict(study, `["tacos"]`, `["closed_groups"]`)
   })
 }
+
+test "a group is closed once chance would have brought it ten others, until an exclusion" {
+  with_server(() => {
+    study = study_of([(1, "TTTTTTTTTTTTT"), (5, "CCPPCCPPCCPPC")])
+    expect_verdict(study, `["tacos"]`, `["unsettled","dominated","closed_groups"]`)
+
+    expect study.exclude(13).status() == 204
+    expect_verdict(study, "[]", `["unsettled","dominated"]`)
+  })
+}
+
+test "a group whose index is exactly 0.7 isn't closed" {
+  with_server(() => {
+    study = study_of([(16, "TT"), (4, "TC"), (4, "CT"), (18, "CP"), (18, "PC")])
+    expect study.get("/questions/food/homophily").json_at("groups.0.likeness.index") == "0.7000"
+    expect_verdict(study, "[]", `["near_seeds"]`)
+  })
+}
+
+test "a group whose index is over 0.7 is closed, though a few invitations cross" {
+  with_server(() => {
+    study = study_of([(17, "TT"), (3, "TC"), (3, "CT"), (19, "CP"), (18, "PC")])
+    expect study.get("/questions/food/homophily").json_at("groups.0.likeness.index") == "0.7750"
+    expect_verdict(study, `["tacos"]`, `["near_seeds","closed_groups"]`)
+  })
+}
+
+test "a group isn't closed just for missing a rare answer" {
+  with_server(() => {
+    study = study_of([(40, "CC"), (1, "TT"), (2, "TC")])
+    expect study.get("/questions/food/homophily").json_at("groups.1.likeness.index") == "1.0000"
+    expect_verdict(study, "[]", `["near_seeds"]`)
+  })
+}
+
+test "closed choices come in the question's order, and raise one concern" {
+  with_server(() => {
+    study = study_of([(1, "P".repeat(21)), (1, "T".repeat(21))])
+    expect_verdict(study, `["tacos","pizza"]`, `["oversized_tree","dominated","closed_groups"]`)
+  })
+}
+
+test "the overall index raises the concern, even if each group is too small to be closed" {
+  with_server(() => {
+    study = study_of([(1, "TTT"), (1, "CCC")])
+    expect_verdict(study, "[]", `["near_seeds","oversized_tree","dominated","closed_groups"]`)
+  })
+}
+
+test "a survey in which everyone gives the same answer can still have spread" {
+  with_server(() => {
+    study = study_of([(20, "TTTTTTTTT")])
+    expect study.get("/questions/food/homophily").json_at("groups.0.likeness.index") == "null"
+    expect_verdict(study, "[]", "[]")
+  })
+}

@@ -170,12 +170,13 @@ pub fn verdict(questions: [Question], sample: [Interview], max_tree_percent: Int
       settled_at: answers.trend().settled_at,
       dominant_seed_id: answers.influence().dominant_seed_id,
       homophily: answers.homophily().overall.index,
+      closed_choices: answers.closed_choices(),
     }
 
     if finding.settled_at is none { concerns.add(:unsettled) }
     if finding.dominant_seed_id is not none { concerns.add(:dominated) }
     if (finding.homophily else 0) > 0.7 { concerns.add(:closed_groups) }
-    if answers.closed_choices().size > 0 { concerns.add(:closed_groups) }
+    if finding.closed_choices.size > 0 { concerns.add(:closed_groups) }
     findings.push(finding)
   }
 

@@ -14,14 +14,25 @@ const last_generation_in_circle = 2
 // Above this, recruitment hardly crosses from one group to another.
 const max_homophily: Share = 0.7
 
+// A group's own index only counts if chance would have brought it this many recruits with another
+// answer. So a handful of pairs, or one rare answer, can't hold a survey back.
+const min_crossings_by_chance = 10
+
 pub type Concern =
   | near_seeds      // Under half of the sample is outside the seeds' circles.
   | oversized_tree  // A tree has more than its permitted share of the sample so far.
   | unsettled       // A result is still moving from one generation to the next.
   | dominated       // A result depends on one seed.
-  | closed_groups   // People mostly invite those who answer as they do.
+  | closed_groups   // People, or one group of them, mostly invite those who answer as they do.
 
-pub data Finding { key: Text, settled_at: Int?, dominant_seed_id: Int?, homophily: Share? }
+pub data Finding {
+  key: Text,
+  settled_at: Int?,
+  dominant_seed_id: Int?,
+  homophily: Share?,
+  closed_choices: List<Text>,
+}
+
 pub Finding is Json { writes_null = true }
 
 pub data Spread {
@@ -57,7 +68,7 @@ pub fn judge(questions: [Question], interviews: [Interview], max_tree_percent: P
   claim result.concerns.has(:dominated)
     == result.questions.any(each => each.dominant_seed_id is not none)
   claim result.concerns.has(:closed_groups)
-    == result.questions.any(each => (each.homophily else 0) > 0.7)
+    == result.questions.any(each => (each.homophily else 0) > 0.7 or each.closed_choices.size > 0)
   claim result.has_spread == result.concerns.is_empty()
 
   // A result that mostly came from one starting person is never passed off as having spread.
@@ -92,7 +103,7 @@ pub fn judge(questions: [Question], interviews: [Interview], max_tree_percent: P
     :unsettled => findings.any(finding => finding.settled_at is none)
     :dominated => findings.any(finding => finding.dominant_seed_id is not none)
     :closed_groups =>
-      findings.any(finding => { finding.homophily is some(index) and index > max_homophily })
+      findings.any(finding => is_high(finding.homophily) or not finding.closed_choices.is_empty())
   })
 
   Spread {
@@ -134,13 +145,51 @@ fn examine(question: Question, at: Size, interviews: [Interview]) -> Finding {
     if gave_most_answers(interviews, seed_id, at) { result.dominant_seed_id is not none }
   }
 
+  claim every choice in 0..question.choices.size {
+    if is_cut_off(sample.observe(interviews, at), choice) { result.closed_choices.size > 0 }
+  }
+
   (choices, observations) = (question.labels(), sample.observe(interviews, at))
+  mixing = homophily.measure(choices, observations)
+  prove every choice in 0..choices.size {
+    if is_cut_off(observations, choice) { shows_closed(mixing, choice) }
+  }
+
   Finding {
     key: question.key,
     settled_at: generations.track(choices, observations).settled_at,
     dominant_seed_id: influence.weigh(choices, observations).dominant_seed_id,
-    homophily: homophily.measure(choices, observations).overall.index,
+    homophily: mixing.overall.index,
+    closed_choices: closed_choices(mixing),
   }
+}
+
+fn is_high(index: Share?) -> Bool { index is some(found) and found > max_homophily }
+
+fn closed_choices(report: Homophily) -> List<Text> {
+  claim result == closed_among(report, report.groups.size)
+
+  all_pairs = report.overall.pairs
+  var closed = List<Text>()
+  for choice, group in report.groups {
+    invariant closed == closed_among(report, choice)
+
+    // Chance would bring it `pairs * others / all_pairs` of these. Not dividing keeps that exact.
+    others = all_pairs - report.groups.sum(each => each.recruited[choice])
+    if is_high(group.likeness.index)
+        and group.likeness.pairs * others >= min_crossings_by_chance * all_pairs {
+      closed.push(group.choice)
+    }
+  }
+
+  closed
+}
+
+// The choices of the closed groups, among the report's first `groups`.
+spec fn closed_among(report: Homophily, groups: Int) -> [Text] {
+  range_list(0, groups)
+    .filter(choice => shows_closed(report, choice))
+    .map(choice => report.groups[choice].choice)
 }
 
 spec fn shows_closed(report: Homophily, choice: Int) -> Bool {
@@ -170,4 +219,6 @@ spec fn is_about(finding: Finding, question: Question, at: Size, interviews: [In
     and finding.settled_at == generations.track(choices, observations).settled_at
     and finding.dominant_seed_id == influence.weigh(choices, observations).dominant_seed_id
     and finding.homophily == homophily.measure(choices, observations).overall.index
+    and finding.closed_choices
+      == closed_among(homophily.measure(choices, observations), choices.size)
 }

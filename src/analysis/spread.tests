@@ -61,8 +61,13 @@ test "one question holds a survey back, wherever it comes among good ones" {
 test "a question that everyone skipped hasn't settled" {
   found = judged([["ttcctc", "ccttct"], ["------", "------"]])
   expect found.concerns == [:unsettled]
-  expect found.questions[1]
-    == Finding { key: "q1", settled_at: none, dominant_seed_id: none, homophily: none }
+  expect found.questions[1] == Finding {
+    key: "q1",
+    settled_at: none,
+    dominant_seed_id: none,
+    homophily: none,
+    closed_choices: [],
+  }
 }
 
 test "groups are closed once the homophily index is over 0.7" {
@@ -71,4 +76,19 @@ test "groups are closed once the homophily index is over 0.7" {
 
   over = judged([["ttttcccc", "cccctttt"]])
   expect over.questions[0].homophily == some(0.7143) and over.concerns == [:closed_groups]
+}
+
+// The closed choices, when tacos' recruiters brought so many of each and curry's did too.
+fn closed_with(from_tacos: [Size; 2], from_curry: [Size; 2]) -> List<Text> {
+  chains = List<Str>.filled(from_tacos[0], "tt")
+    + List<Str>.filled(from_tacos[1], "tc")
+    + List<Str>.filled(from_curry[0], "ct")
+    + List<Str>.filled(from_curry[1], "cc")
+  judged([chains]).questions[0].closed_choices
+}
+
+test "a group's index is taken as it's shown, and what chance would bring isn't rounded" {
+  expect closed_with([33, 8], [3, 59]) == ["curry"]  // The tacos index is 0.70004, shown as 0.7.
+  expect closed_with([30, 0], [0, 15]) == ["tacos", "curry"]  // 30 * 15/45 is 10, not 9.999.
+  expect closed_with([159, 0], [5, 11]).is_empty()  // 159 * 11/175 is 9.994, not 10.001.
 }
