@@ -2,27 +2,7 @@
 
 ## Open questions about the spec
 
-- **A share of which sample?** The first seed is 100% of the sample so far, so by that measure no
-  study could hand out its first code. A tree's share is therefore taken of the study's
-  `planned_size`, or of the actual sample once that is larger. So with 300 planned and a limit of
-  30%, a tree that has 89 of the first 92 people still gets a code. A small `planned_size` goes by
-  the actual sample sooner, but one that's too small leaves no tree any room until it's raised.
-- **Do unused codes count toward a tree's share?** The spec doesn't say. They do here, or a tree just
-  under its share could be given enough codes to go far past it. So a tree can be refused a little
-  before it has reached its share. Withdrawing its unused codes frees the room.
-- **Do an excluded respondent's unused codes still work?** They do, since the spec treats that
-  person's recruits as real. A researcher can withdraw them.
-- **Must an exclusion also erase what's kept for retries?** It doesn't today. An interview that's
-  sent with an `Idempotency-Key` leaves a hash of the request, which lasts a day. Until then, whoever
-  has that account's token and that key can test a guess at the excluded answers, and so might
-  someone who can read the database. Marking the two interview routes `sensitive` would store no
-  hash, but a retry would then get 409 in place of the respondent's id. Keys of the program's own
-  (`tx.once`) could leave the answers out and keep retries, but they don't see the keys that are
-  already stored, so a seed whose retry crossed that upgrade would be recorded twice.
-- **When has a survey "spread"?** The spec gives no test. The one in README.md is this program's
-  own, and a methodologist should look at its thresholds.
-- **Should a null index raise a concern?** It doesn't today, so a survey can pass as having spread if
-  every recruiter and recruit gives the same answer, or if no recruiter and recruit both answered.
+None.
 
 ## Rules that must always hold
 
@@ -39,6 +19,8 @@
 
 ## Other rules
 
+- A tree's share is of the study's `planned_size`, until the sample passes that. Unused codes count
+  toward it, so a tree can be refused a little before its people have reached its share.
 - A tree's permitted size rounds down. Seeds need no code, so no share limits them.
 - A code that's already out still works if the limits are lowered, or if exclusions put its tree
   over its share. Codes don't expire.
@@ -47,9 +29,14 @@
 - A request for several codes gets all of them or none.
 - A code may be typed in either case, with or without its hyphen. O is read as 0, and I and L as 1.
 - A refused interview doesn't use up its code.
-- An exclusion can't be undone. The excluded person leaves the sample, and gets no more codes.
+- An exclusion can't be undone. The excluded person leaves the sample, and gets no more codes. Their
+  unused codes work until they're withdrawn.
+- The hash that's kept for a day for retries stays, even after an exclusion, because a retried
+  interview must still get its respondent's id.
 - Homophily counts only pairs in which both people answered. An excluded recruiter's own recruiter
   doesn't stand in for them.
+- A null homophily index raises no concern, since everyone gives the same answer to a screening
+  question. The verdict's thresholds are those in README.md.
 - In a plan, someone who has had a code withdrawn comes last in their tree. Ties go to the earlier
   seed, and to the newer respondent.
 - Each question has one answer from fixed choices, and may be skipped. Neither questions nor

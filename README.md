@@ -57,9 +57,14 @@ and `GET /studies` lists its own. The rest are under `/studies/:study`, for that
 | `GET /spread` | r a | Whether the survey has spread, and if not, why |
 | `GET /code-plan?count=` | r a | Who should get the next `count` codes, or all that are left |
 
-A list with `items` comes 100 at a time, so pass its `next` as `?after=`. To retry a write safely,
-send an `Idempotency-Key` header. An error is `{"error": …}`, often with a `code` such as `code_used`
-or `tree_full`.
+A list with `items` comes 100 at a time, so pass its `next` as `?after=`. An error is `{"error": …}`,
+often with a `code` such as `code_used` or `tree_full`.
+
+To retry a write safely, send an `Idempotency-Key` header. A hash of that request is then kept for a
+day. It stays even if the response is excluded, because a retried interview must still get its
+respondent's id. During that day, someone who knows or guesses the key can test a guess at the erased
+answers, if they also have the sending account's token or can read the database. That includes the
+operator, who can give any account a new token. So use random keys, and keep them private.
 
 ## Reading the results
 
