@@ -2,7 +2,11 @@
 
 ## Open questions about the spec
 
-None.
+- **Should several answers that keep to themselves together count as closed?** They don't today,
+  since a group is one answer. Say that taco and curry sellers only invite each other, as do pizza
+  and soup sellers. Two chains each of TTCCTTCCT and CCTTCCTTC, with eight each of PPSSPPSSP and
+  SSPPSSPPS, have no index over 0.45 and pass as having spread. Yet the 20% who sell tacos or curry
+  is just their share of the seeds.
 
 ## Rules that must always hold
 

@@ -86,7 +86,8 @@ A *group* is the recruiters who gave one answer to a question. It's *closed* if 
 the homophily report shows it, is over 0.7, and chance alone would have brought it at least 10
 recruits with another answer. That number is the group's pairs, times the exact share of all the
 question's pairs whose recruit gave another answer. Each of the verdict's `questions` lists its
-closed groups in `closed_choices`, in the question's order.
+closed groups in `closed_choices`, in the question's order. Several answers that only mix with one
+another aren't taken together as a group.
 
 For issuing codes, a tree's permitted share is `max_tree_percent` of the `planned_size`, or of the
 sample so far once that's larger. So early on, a tree can be oversized and still get codes.
