@@ -113,8 +113,8 @@ which reason a refusal gives, and who comes first within a tree are only tested.
 - A survey never `has_spread` if one tree gave over half of the answers to any question.
 - Nor does it if any question's homophily report shows a closed group. `closed_choices` has exactly
   the groups that the report shows to be closed, in order.
-- Nor does it, whatever the indexes are, if there's an answer that 20 or more pairs both gave, that
-  20 or more other pairs didn't give at all, and that no pair is split on.
+- Nor does it if no pair crosses into or out of a group, with at least 20 pairs inside it and 20
+  outside. This one is proved from the pairs themselves, and doesn't trust the report's numbers.
 - It `has_spread` exactly when it has no concerns. `near_seeds` and `oversized_tree` follow the table
   above. So do the other three, from the gaps, shifts, homophily indexes and pairs in each question's
   own reports, and one question is enough to raise any of them.

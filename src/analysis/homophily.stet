@@ -108,6 +108,7 @@ fn likeness(pairs: Int, alike: Int, matches: Int, recruits: Int) -> Likeness {
   }
 }
 
+// For claims, these count all the pairs, and those whose recruiter, recruit or both made a choice.
 pub spec fn pairs_in(observations: [Observation]) -> Int {
   observations.count(each => each.recruiter_choice is not none)
 }

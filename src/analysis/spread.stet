@@ -86,7 +86,7 @@ pub fn judge(questions: [Question], interviews: [Interview], max_tree_percent: P
     }
   }
 
-  // Nor, whatever the indexes say, is one that recruitment has never mixed.
+  // Nor is one in which a group's share only comes from its seeds, going by the pairs themselves.
   claim every at in 0..questions.size {
     every choice in 0..questions[at].choices.size {
       not (result.has_spread and is_cut_off(sample.observe(interviews, at), choice))
