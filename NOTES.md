@@ -2,11 +2,7 @@
 
 ## Open questions about the spec
 
-- **Should several answers that keep to themselves together count as closed?** They don't today,
-  since a group is one answer. Say that taco and curry sellers only invite each other, as do pizza
-  and soup sellers. Two chains each of TTCCTTCCT and CCTTCCTTC, with eight each of PPSSPPSSP and
-  SSPPSSPPS, have no index over 0.45 and pass as having spread. Yet the 20% who sell tacos or curry
-  is just their share of the seeds.
+None.
 
 ## Rules that must always hold
 
@@ -20,6 +16,9 @@
 7. A survey with a closed group, on any question, is never said to have spread.
 8. A choice is in `closed_choices` exactly when that question's homophily report shows its group to
    be closed.
+9. A survey is never said to have spread if one tree's `share_of_weight` is over 0.5 on any question.
+10. When everyone has the same used size, an estimate's `shares` are exactly the influence report's.
+11. An excluded respondent's network size is gone, and counts in no result.
 
 ## Other rules
 
@@ -39,12 +38,19 @@
   interview must still get its respondent's id.
 - Homophily counts only pairs in which both people answered. An excluded recruiter's own recruiter
   doesn't stand in for them.
+- A group is one answer. Several answers that only mix with one another don't count as closed.
 - A null homophily index raises no concern, since everyone gives the same answer to a screening
   question. The verdict's thresholds are those in README.md.
 - In a plan, someone who has had a code withdrawn comes last in their tree. Ties go to the earlier
   seed, and to the newer respondent.
 - Each question has one answer from fixed choices, and may be skipped. Neither questions nor
   recorded answers can be edited.
+- A network size is treated as an answer: it can't be edited, and interviewers never see it.
+- A size of 0 counts as given. The median and each person's recruits are taken from the whole
+  sample, including those who skipped the question, so a weight is the same on every question.
+- A tree's `share_of_weight` is judged as it's shown, so 0.50004 isn't over half. Its share of the
+  answers is judged exactly. Either kind of dominant seed raises `dominated`.
+- An estimate of an unknown question gets 404, even if nobody gave a network size.
 - A study has at most 50 questions of 20 choices, 1,000 seeds including excluded ones, a budget and
   a planned size of 20,000, and 10 codes for each respondent.
 - A study always keeps a researcher, who may put any account on its team without asking. Anyone
