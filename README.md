@@ -42,10 +42,10 @@ and `GET /studies` lists its own. The rest are under `/studies/:study`, for that
 | `GET` (the study itself), `/questions`, `/team` | r i a | Shows the study |
 | `PATCH /limits` | r | Changes any of the four limits |
 | `PUT`, `DELETE /team/:account` | r | Gives an account a `{role}`, or removes it |
-| `POST /seeds` | r i | Records a starting person's `{answers}`, as generation 0 |
-| `POST /respondents` | r i | Records a recruit's `{code, answers}` |
-| `GET /respondents`, `/respondents/:id` | r a | Shows answers and ancestry |
-| `POST /respondents/:id/exclusion` | r | Erases a false response's answers, for a `{reason}` |
+| `POST /seeds` | r i | Records a starting person's `{answers, network_size}`, as generation 0 |
+| `POST /respondents` | r i | Records a recruit's `{code, answers, network_size}` |
+| `GET /respondents`, `/respondents/:id` | r a | Shows answers, network sizes and ancestry |
+| `POST /respondents/:id/exclusion` | r | Erases a false response's answers and network size, for a `{reason}` |
 | `POST /respondents/:id/codes` | r i | Issues `{count}` codes for them to pass on |
 | `GET /codes/:code` | r i | Checks a code |
 | `GET /codes?status=&holder_id=&seed_id=` | r | Lists codes |
@@ -57,14 +57,18 @@ and `GET /studies` lists its own. The rest are under `/studies/:study`, for that
 | `GET /spread` | r a | Whether the survey has spread, and if not, why |
 | `GET /code-plan?count=` | r a | Who should get the next `count` codes, or all that are left |
 
+`network_size` is how many of the audience the person knows, a whole number from 0 to 10,000. It may
+be null or left out.
+
 A list with `items` comes 100 at a time, so pass its `next` as `?after=`. An error is `{"error": …}`,
 often with a `code` such as `code_used` or `tree_full`.
 
 To retry a write safely, send an `Idempotency-Key` header. A hash of that request is then kept for a
 day. It stays even if the response is excluded, because a retried interview must still get its
 respondent's id. During that day, someone who knows or guesses the key can test a guess at the erased
-answers, if they also have the sending account's token or can read the database. That includes the
-operator, who can give any account a new token. So use random keys, and keep them private.
+answers and network size, if they also have the sending account's token or can read the database.
+That includes the operator, who can give any account a new token. So use random keys, and keep them
+private.
 
 ## Reading the results
 
@@ -128,8 +132,9 @@ can't fail or panic.
 
 **Checked by the database on every write,** which isn't a proof:
 - A code admits one respondent, and a recruit is in their recruiter's tree, one generation later.
-- An excluded response has no answers. Nobody's study or ancestry ever changes, and no respondent is
-  deleted. A question is never edited or deleted.
+- An excluded response has no answers and no network size, and neither can be edited. Nobody's
+  study or ancestry ever changes, and no respondent is deleted. A question is never edited or
+  deleted.
 - A new code is within the tree's share, the allowance and the budget, and its holder hasn't been
   excluded. A code closes once, stays with its holder, and is never deleted.
 - A study has a researcher.

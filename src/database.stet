@@ -186,5 +186,14 @@ pub Migrations is db.Schema {
     // An answer is stored by position, so changing a question would change what people said.
     db_rules.on_update("question_is_fixed", "question", "false"),
     db_rules.on_delete("question_is_kept", "question", "false"),
+    db.step(
+      "record_network_sizes",
+      """
+        alter table respondent
+          add column network_size int check (network_size between 0 and 10000),
+          add constraint excluded_has_no_network_size
+            check (excluded_because is null or network_size is null)
+        """,
+    ),
   ]
 }

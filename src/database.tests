@@ -108,6 +108,19 @@ test "the database keeps a response in its study, and its answers and questions 
   })
 }
 
+test "the database keeps a network size as it was given, and none for an excluded respondent" {
+  with_server(() => {
+    _ = new_study().post("/seeds", `{"answers":{},"network_size":25}`)
+    expect outcome("update respondent set network_size = 26")
+      .contains("only_exclusion_changes_respondent")
+    expect outcome("update respondent set excluded_because = 'x', answers = null")
+      .contains("excluded_has_no_network_size")
+    expect outcome(
+      "update respondent set excluded_because = 'x', answers = null, network_size = null"
+    ) == "saved"
+  })
+}
+
 test "the database refuses a code past any limit" {
   with_server(() => {
     study = new_study(Limits { ..roomy, max_tree_percent: 2 })

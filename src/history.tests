@@ -6,8 +6,8 @@ import tasks
 import server/scenarios { Reply }
 import ./analysis/plain { mixed_questions }
 import ./codes { Invitation }
-import ./model { Code, Forest, Model, Outcome, Plan, Step }
-import ./questionnaire { Answers }
+import ./model { Code, Forest, Model, Outcome, Plan, Response, Step }
+import ./questionnaire { Answers, NetworkSize }
 import ./quota { Limits }
 import ./respondents { Place }
 import ./scenes { Study, new_study, with_server }
@@ -26,17 +26,22 @@ fn draw_limits(edit rng: Rng) -> Limits {
   }
 }
 
-fn draw_answers(edit rng: Rng) -> Answers {
-  mixed_questions.map(question => {
+fn draw_response(edit rng: Rng) -> Response {
+  answers = mixed_questions.map(question => {
     if rng.chance(0.2) { none } else { some(Size(rng.below(question.choices.size))) }
   })
+
+  Response {
+    answers,
+    network_size: if rng.chance(0.4) { none } else { NetworkSize(rng.below(30)) },
+  }
 }
 
 // Picks one of `count` things, and favors the newest, so that chains get long.
 fn draw_recent(edit rng: Rng, count: Int) -> Int { max(rng.below(count), rng.below(count)) }
 
 fn draw_step(edit rng: Rng, model: Model) -> Step {
-  if model.people.is_empty() { return :seed(draw_answers(edit rng)) }
+  if model.people.is_empty() { return :seed(draw_response(edit rng)) }
 
   person = draw_recent(edit rng, model.people.size) + 1
   if model.codes.is_empty() and rng.chance(0.5) { return :issue(person, 1) }
@@ -51,10 +56,10 @@ fn draw_step(edit rng: Rng, model: Model) -> Step {
   }
 
   match (rng.below(20), code) {
-    (0..=5, some(at)) => :admit(at, draw_answers(edit rng))
+    (0..=5, some(at)) => :admit(at, draw_response(edit rng))
     (6, some(at)) => :admit_with_bad_answer(at)
     (7..=8, some(at)) => :withdraw(at)
-    (9, _) => :seed(draw_answers(edit rng))
+    (9, _) => :seed(draw_response(edit rng))
     (10, _) => :exclude(rng.between(1, model.people.size))
     (11, _) => :set_limits(draw_limits(edit rng))
     else => :issue(person, if rng.chance(0.5) { 1 } else { rng.between(2, 3) })
@@ -79,14 +84,18 @@ fn worded(answers: Answers) -> Map<Text, Text> {
   words
 }
 
+fn body_of(response: Response, code: Str? = none) -> Text {
+  body = json.object()
+    .put("answers", worded(response.answers))
+    .put("network_size", response.network_size)
+  if code is some(given) { body.put("code", given).finish() } else { body.finish() }
+}
+
 fn Twin.send(self, step: Step) -> Reply {
   match step {
-    :seed(answers) => @study.post("/seeds", json.object().put("answers", worded(answers)).finish())
+    :seed(response) => @study.post("/seeds", body_of(response))
     :issue(holder, count) => @study.issue(holder, count)
-    :admit(code, answers) => {
-      body = json.object().put("code", @codes[code]).put("answers", worded(answers)).finish()
-      @study.post("/respondents", body)
-    }
+    :admit(code, response) => @study.post("/respondents", body_of(response, @codes[code]))
     :admit_with_bad_answer(code) => @study.admit(@codes[code], "soup")
     :withdraw(code) => @study.withdraw(@codes[code])
     :exclude(id) => @study.exclude(id)
@@ -127,7 +136,9 @@ fn Twin.check_records(self) {
   for at, person in @model.people {
     place = @model.place_of(person.id)
     expect json.decode<Place>(listed.json_at("items.{at}")) == place
-    expect listed.json_at("items.{at}.answers") == json.encode(person.answers.map(worded))
+    expect listed.json_at("items.{at}.answers")
+      == json.encode(person.response.map(given => worded(given.answers)))
+    expect listed.json_at("items.{at}.network_size") == json.encode(person.response?.network_size)
     if person.recruiter_id is none {
       outline = @study.get("/trees/{person.id}").json_at("respondents")
       expect outline == json.encode(@model.outline(person.id))
@@ -217,23 +228,23 @@ test "any two writes at once end as they would have one after the other" {
 
   // The tree has one place left. Each of these takes it, frees another, or changes who may have it.
   limits = Limits { planned_size: 1, max_tree_percent: 80, codes_per_respondent: 3, code_budget: 9 }
-  answers: Answers = [0, 1, none]
+  response = Response { answers: [0, 1, none], network_size: 12 }
   rivals: List<Step> = [
     :issue(1, 1),
     :issue(2, 1),
-    :admit(1, answers),
+    :admit(1, response),
     :withdraw(1),
     :exclude(2),
     :exclude(3),
-    :seed(answers),
+    :seed(response),
     :set_limits(Limits { ..limits, max_tree_percent: 60 }),
   ]
 
   steps = [rivals[each(0..rivals.size)], rivals[each(0..rivals.size)]]
   with_server(() => {
     var twin = new_twin("rita", Limits { ..limits, planned_size: 9 })
-    for step in [Step.seed(answers), :issue(1, 2), :admit(0, answers)] { _ = twin.play(step) }
-    for _ in 0..3 { _ = twin.play(:seed(answers)) }
+    for step in [Step.seed(response), :issue(1, 2), :admit(0, response)] { _ = twin.play(step) }
+    for _ in 0..3 { _ = twin.play(:seed(response)) }
     _ = twin.play(:set_limits(limits))
     expect twin.forest().trees[0].room == 1
 

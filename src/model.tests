@@ -5,15 +5,18 @@ import ./analysis/lineage { Node }
 import ./analysis/sample { Interview }
 import ./analysis/shares { Share }
 import ./codes { Status }
-import ./questionnaire { Answers }
+import ./questionnaire { Answers, NetworkSize }
 import ./quota { Limits }
 import ./respondents { Place }
 
+// All that someone tells an interviewer.
+pub data Response { answers: Answers, network_size: NetworkSize? }
+
 // People count from 1, as their ids do. Codes count from 0, in the order that they were issued.
 pub type Step =
-  | seed(Answers)
+  | seed(Response)
   | issue(holder: Int, count: Int)
-  | admit(code: Int, answers: Answers)
+  | admit(code: Int, response: Response)
   | admit_with_bad_answer(code: Int)
   | withdraw(code: Int)
   | exclude(id: Int)
@@ -21,23 +24,23 @@ pub type Step =
 
 pub type Outcome = done | placed(Place) | issued(Int) | refused(status: Int, code: Text)
 
-// Someone who has been excluded has no answers.
-pub data Person { id: Int, recruiter_id: Int?, answers: Answers? }
+// Someone who has been excluded has no response.
+pub data Person { id: Int, recruiter_id: Int?, response: Response? }
 pub data Code { holder_id: Int, status: Status }
 pub data Model { limits: Limits, people: List<Person> = [], codes: List<Code> = [] }
 
 pub fn Model.apply(edit self, step: Step) -> Outcome {
   match step {
-    :seed(answers) => return @add_person(none, answers)
+    :seed(response) => return @add_person(none, response)
     :issue(holder_id, count) => {
       if @refusal(holder_id, count) is some(reason) { return :refused(409, reason) }
       @codes.grow_by(count, Code { holder_id, status: :open })
       return :issued(count)
     }
-    :admit(code, answers) => {
+    :admit(code, response) => {
       if @if_closed(code) is some(refusal) { return refusal }
       @codes[code].status = :used
-      return @add_person(@codes[code].holder_id, answers)
+      return @add_person(@codes[code].holder_id, response)
     }
     :admit_with_bad_answer(code) => return @if_closed(code) else :refused(400, "unknown_choice")
     :withdraw(code) => {
@@ -46,7 +49,7 @@ pub fn Model.apply(edit self, step: Step) -> Outcome {
     }
     :exclude(id) => {
       if @is_excluded(id) { return :refused(409, "excluded") }
-      @people[id - 1].answers = none
+      @people[id - 1].response = none
     }
     :set_limits(limits) => @limits = limits
   }
@@ -54,9 +57,9 @@ pub fn Model.apply(edit self, step: Step) -> Outcome {
   :done
 }
 
-fn Model.add_person(edit self, recruiter_id: Int?, answers: Answers) -> Outcome {
+fn Model.add_person(edit self, recruiter_id: Int?, response: Response) -> Outcome {
   id = @people.size + 1
-  @people.push(Person { id, recruiter_id, answers })
+  @people.push(Person { id, recruiter_id, response })
   :placed(@place_of(id))
 }
 
@@ -79,7 +82,7 @@ pub fn Model.place_of(self, id: Int) -> Place {
 }
 
 pub fn Model.places(self) -> List<Place> { @people.map(person => @place_of(person.id)) }
-pub fn Model.is_excluded(self, id: Int) -> Bool { @people[id - 1].answers is none }
+pub fn Model.is_excluded(self, id: Int) -> Bool { @people[id - 1].response is none }
 
 pub fn Model.sample(self) -> List<Interview> {
   @places().filter_map(place => Interview {
@@ -87,11 +90,11 @@ pub fn Model.sample(self) -> List<Interview> {
     seed_id: place.seed_id,
     recruiter_id: place.recruiter_id,
     generation: place.generation,
-    answers: try @people[place.id - 1].answers,
+    answers: try @people[place.id - 1].response?.answers,
   })
 }
 
-fn Model.sample_size(self) -> Int { @people.count(person => person.answers is not none) }
+fn Model.sample_size(self) -> Int { @people.count(person => person.response is not none) }
 
 fn Model.size_of(self, seed_id: Int) -> Int {
   @places().count(place => place.seed_id == seed_id and not @is_excluded(place.id))

@@ -9,6 +9,9 @@ with scenarios, Keys, keys.KeyChecks = scenes.test_keys()
 
 fn interview(code: Str) -> Text { `{"code":"CODE","answers":{}}`.replace("CODE", code) }
 
+const with_size: Str = `{"code":"CODE","answers":{"food":"tacos"},"network_size":40}`
+
+// The recruit's answer and their network size both differ between the two scenes.
 test "an interviewer can't tell what someone else's respondent answered" {
   set_time_limit(10m)
   two_worlds.run(with_server, worlds => {
@@ -18,7 +21,7 @@ test "an interviewer can't tell what someone else's respondent answered" {
     _ = worlds.secretly_either(
       owner: study.researcher.client,
       outsiders: [ivy],
-      () => study.admit(code, "tacos"),
+      () => study.post("/respondents", with_size.replace("CODE", code)),
       () => study.admit(code, "curry"),
     )
 

@@ -35,6 +35,9 @@ pub type WordedAnswers = Map<Text, Text>
 // For each question in order, the position of the choice that was made, or none if it was skipped.
 pub type Answers = List<Size?>
 
+// How many of the audience someone knows. Every study may ask this, and it's treated as an answer.
+pub type NetworkSize = Int where 0 <= it <= 10_000
+
 pub type BadAnswer = unknown_question | unknown_choice(Text)
 
 pub fn read_answers(questions: [Question], worded: WordedAnswers) -> Answers {

@@ -11,7 +11,7 @@ import server/row
 import server/verbs { Verbs }
 import ./access { Analyst, Fieldworker, Researcher }
 import ./codes
-import ./questionnaire { Answers, Question, WordedAnswers }
+import ./questionnaire { Answers, NetworkSize, Question, WordedAnswers }
 import ./studies
 
 // With the budget of codes, this bounds the size of a study.
@@ -34,7 +34,7 @@ pub Place is Json { writes_null = true }
 // These reply with just the Place. A reply is stored for retries, and mustn't be a second copy of
 // the answers.
 
-data NewSeed is Json { answers: WordedAnswers }
+data NewSeed is Json { answers: WordedAnswers, network_size: NetworkSize? }
 
 fn add_seed(worker: Fieldworker, edit tx: Tx, new: NewSeed) -> Created<Place> {
   seeds = row.required(
@@ -46,11 +46,11 @@ fn add_seed(worker: Fieldworker, edit tx: Tx, new: NewSeed) -> Created<Place> {
 
   id = next_id(edit tx, worker)
   place = Place { id, seed_id: id, recruiter_id: none, generation: 0 }
-  record(edit tx, worker, place, none, new.answers)
+  record(edit tx, worker, place, none, new.answers, new.network_size)
   Created(place)
 }
 
-data NewRecruit is Json { code: Text, answers: WordedAnswers }
+data NewRecruit is Json { code: Text, answers: WordedAnswers, network_size: NetworkSize? }
 
 fn add_recruit(worker: Fieldworker, edit tx: Tx, new: NewRecruit) -> Created<Place> {
   invitation = codes.redeem(edit tx, worker, new.code)
@@ -62,7 +62,7 @@ fn add_recruit(worker: Fieldworker, edit tx: Tx, new: NewRecruit) -> Created<Pla
     generation: recruiter.generation + 1,
   }
 
-  record(edit tx, worker, place, invitation.code, new.answers)
+  record(edit tx, worker, place, invitation.code, new.answers, new.network_size)
   Created(place)
 }
 
@@ -70,9 +70,22 @@ fn next_id(edit tx: Tx, worker: Fieldworker) -> Int {
   row.required(tx.one<Int>("select coalesce(max(id), 0) + 1 from {worker.member.respondents()}"))
 }
 
-data NewRow is Row { place: Place, code: Text?, answers: Answers, recorded_by: Int }
+data NewRow is Row {
+  place: Place,
+  code: Text?,
+  answers: Answers,
+  network_size: NetworkSize?,
+  recorded_by: Int,
+}
 
-fn record(edit tx: Tx, worker: Fieldworker, place: Place, code: Text?, worded: WordedAnswers) {
+fn record(
+  edit tx: Tx,
+  worker: Fieldworker,
+  place: Place,
+  code: Text?,
+  worded: WordedAnswers,
+  network_size: NetworkSize?,
+) {
   questions = studies.list_questions(worker.member, edit tx)
   answers = questionnaire.read_answers(questions, worded) catch e {
     fail match e {
@@ -85,7 +98,7 @@ fn record(edit tx: Tx, worker: Fieldworker, place: Place, code: Text?, worded: W
   }
 
   recorded_by = worker.member.account_id
-  tx.insert(worker.respondents(), NewRow { place, code, answers, recorded_by })
+  tx.insert(worker.respondents(), NewRow { place, code, answers, network_size, recorded_by })
 }
 
 // ## Reading
@@ -94,6 +107,7 @@ data Stored is Row {
   place: Place,
   code: Text?,
   answers: Answers?,
+  network_size: NetworkSize?,
   excluded_because: Text?,
   recorded_by: Int,
   recorded_at: Moment,
@@ -103,6 +117,7 @@ data Respondent {
   place: format.Flat<Place>,
   code: Text?,
   answers: WordedAnswers?,
+  network_size: NetworkSize?,
   excluded_because: Text?,
   recorded_by: Int,
   recorded_at: Moment,
@@ -115,6 +130,7 @@ fn Stored.worded(self, questions: [Question]) -> Respondent {
     place: format.Flat(@place),
     code: @code,
     answers: @answers.map(answers => questionnaire.word_answers(questions, answers)),
+    network_size: @network_size,
     excluded_because: @excluded_because,
     recorded_by: @recorded_by,
     recorded_at: @recorded_at,
@@ -137,7 +153,8 @@ fn show_respondent(analyst: Analyst, edit tx: Tx, id: Int) -> Respondent {
 type Reason = Text where not it.is_blank() and it.char_count() <= 1_000
 data Exclusion is Json { reason: Reason }
 
-// Erases the answers for good. The row stays, as the link between a recruiter and later recruits.
+// Erases the answers and the network size for good. The row stays, as the link between a recruiter
+// and later recruits.
 fn exclude(researcher: Researcher, edit tx: Tx, id: Int, exclusion: Exclusion) {
   stored = error.found(tx.find<Stored>(researcher.member.respondents(), id))
   if stored.excluded_because is not none {
@@ -145,7 +162,8 @@ fn exclude(researcher: Researcher, edit tx: Tx, id: Int, exclusion: Exclusion) {
   }
 
   tx.must_change("""
-    update {researcher.respondents()} set answers = null, excluded_because = {exclusion.reason}
+    update {researcher.respondents()}
+    set answers = null, network_size = null, excluded_because = {exclusion.reason}
     where id = {id}
     """)
 }

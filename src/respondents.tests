@@ -139,3 +139,58 @@ test "false responses elsewhere stop raising a tree's limit once they're exclude
     expect study.issue(seeds[0], 1).text_at("code") == "tree_full"
   })
 }
+
+// ## Network sizes
+
+// `size` is JSON, and needn't be a good one.
+fn with_size(size: Str, code: Str? = none) -> Text {
+  fields = if code is some(given) { `"code":"CODE",`.replace("CODE", given) } else { "" }
+  `{FIELDS"answers":{},"network_size":SIZE}`.replace("SIZE", size).replace("FIELDS", fields)
+}
+
+test "an analyst sees a network size, and the interviewer who recorded it doesn't" {
+  with_server(() => {
+    study = new_study()
+    (ivy, ana) = (study.hire("ivy", :interviewer).client, study.hire("ana", :analyst).client)
+    expect ivy.post("{study.path}/seeds", with_size("0")).body
+      == `{"id":1,"seed_id":1,"recruiter_id":null,"generation":0}`
+    expect ivy.post("{study.path}/respondents", with_size("25", study.code_for(1))).body
+      == `{"id":2,"seed_id":1,"recruiter_id":1,"generation":1}`
+    _ = study.post("/seeds", with_size("null"))
+    _ = study.post("/respondents", with_size("null", study.code_for(1)))
+    _ = study.recruit(study.seed())
+
+    listed = ana.get("{study.path}/respondents")
+    for at, size in ["0", "25", "null", "null", "null", "null"] {
+      expect listed.json_at("items.{at}.network_size") == size
+      expect ana.get("{study.path}/respondents/{at + 1}").json_at("network_size") == size
+    }
+  })
+}
+
+test "a network size is a whole number up to 10,000, and a bad one doesn't use up the code" {
+  with_server(() => {
+    study = new_study()
+    code = study.code_for(study.seed())
+    for bad in ["-1", "10001", "2.5", `"7"`, `""`, "true", "[7]", "18446744073709551623"] {
+      expect study.post("/respondents", with_size(bad, code)).status() == 400
+      expect study.post("/seeds", with_size(bad)).status() == 400
+    }
+
+    expect study.post("/respondents", with_size("10000", code)).int_at("id") == 2
+    expect study.get("/respondents/2").int_at("network_size") == 10_000
+  })
+}
+
+test "an exclusion erases the network size, and a late retry doesn't bring it back" {
+  with_server(() => {
+    study = new_study()
+    client = study.researcher.client.with_header("idempotency-key", "k")
+    first = client.post("{study.path}/seeds", with_size("25"))
+    expect study.exclude(1).status() == 204
+    expect client.post("{study.path}/seeds", with_size("25")).body == first.body
+
+    expect study.get("/respondents/1").json_at("network_size") == "null"
+    expect test_db.rows("select network_size from respondent") == [[none]]
+  })
+}
