@@ -91,6 +91,7 @@ pub fn Model.sample(self) -> List<Interview> {
     recruiter_id: place.recruiter_id,
     generation: place.generation,
     answers: try @people[place.id - 1].response?.answers,
+    network_size: @people[place.id - 1].response?.network_size,
   })
 }
 

@@ -1,7 +1,7 @@
 // The reports, worked out slowly from what README.md says of them. These share only their types
 // with the real ones, and have to stay that way, or one slip would change both.
 import random
-import ../questionnaire { Question }
+import ../questionnaire { NetworkSize, Question }
 import ../quota { Percent }
 import ./generations { Generation, Trend }
 import ./homophily { Group, Homophily, Likeness }
@@ -9,9 +9,31 @@ import ./influence { Contribution, Influence }
 import ./sample { Interview }
 import ./shares { Share }
 import ./spread { Concern, Finding, Spread }
+import ./weights
 
 fn ratio(part: Int, whole: Int) -> Share? {
   if whole == 0 { none } else { Share.from_ratio(part, whole, :half_even) }
+}
+
+// The lowest size that half or more of those who gave one are at or below.
+fn median_of(sample: [Interview]) -> NetworkSize? {
+  sizes = sample.filter_map(person => person.network_size)
+  sizes.filter(size => 2 * sizes.count(other => other <= size) >= sizes.size).min()
+}
+
+type Weight = Decimal(9)
+
+// Each person's weight, by their id.
+fn weights_of(sample: [Interview], median: Int) -> Map<Int, Weight> {
+  Map.of(sample, person => {
+    met = sample.count(other => {
+      other.recruiter_id == some(person.id) or person.recruiter_id == some(other.id)
+    })
+
+    var used = 1
+    while used < (person.network_size else median) or used < met or 5 * used < median { used += 1 }
+    (person.id, Weight.from_ratio(1, used, :floor) else panic("it's at most 1"))
+  })
 }
 
 // The answers that some of the sample gave to the question at position `at`.
@@ -210,10 +232,20 @@ fn draw_habit(edit rng: random.Rng, question: Question) -> Habit {
   }
 }
 
+// Most sizes are near the usual one, so there are ties, but a few are at either limit.
+fn draw_size(edit rng: random.Rng, usual: Int) -> NetworkSize {
+  match rng.below(40) {
+    0 => 0
+    1 => 10_000
+    else => NetworkSize(rng.between(usual / 2, usual * 2))
+  }
+}
+
 // Surveys range from one long chain to many short trees, so that every concern comes and goes.
 fn draw_sample(edit rng: random.Rng) -> List<Interview> {
   seeds = rng.between(1, 12)
   habits = mixed_questions.map(question => draw_habit(edit rng, question))
+  (usual_size, giving_sizes) = (rng.below(30), if rng.chance(0.2) { 0.0 } else { rng.float() })
   var people = List<Interview>()
   for at in 0..rng.below(150) {
     recruiter = if at < seeds {
@@ -236,6 +268,7 @@ fn draw_sample(edit rng: random.Rng) -> List<Interview> {
       recruiter_id: recruiter?.id,
       generation: recruiter.map(found => found.generation + 1) else 0,
       answers,
+      network_size: if rng.chance(giving_sizes) { draw_size(edit rng, usual_size) } else { none },
     })
   }
 
@@ -256,6 +289,17 @@ fn draw_divided_sample(edit rng: random.Rng) -> List<Interview> {
   }
 
   people
+}
+
+test "the weights are what the plain version gives" (seed: u64) {
+  var rng = random.new(seed)
+  people = draw_sample(edit rng)
+  found = weights.assign(people)
+  expect found?.median == median_of(people)
+  if found is some(weighting) {
+    expect weighting.weights.map(units => Weight.units(units))
+      == weights_of(people, weighting.median).values()
+  }
 }
 
 test "each report on a question is what the plain version gives" (seed: u64) {

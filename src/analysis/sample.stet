@@ -1,6 +1,6 @@
 // The respondents who haven't been excluded, which is all that a result is worked out from.
 import sql { Row }
-import ../questionnaire { Answers }
+import ../questionnaire { Answers, NetworkSize }
 
 pub data Interview is Row {
   id: Int,
@@ -8,6 +8,7 @@ pub data Interview is Row {
   recruiter_id: Int?,
   generation: Size,
   answers: Answers,
+  network_size: NetworkSize?,
 }
 
 pub spec fn Interview.has_answered(self, question: Size) -> Bool {

@@ -11,6 +11,7 @@ fn judged(chains_by_question: [List<Str>], max_tree_percent: Percent = 50) -> Sp
         recruiter_id: if generation == 0 { none } else { seed_id + generation - 1 },
         generation,
         answers: chains_by_question.map(chains => "tc".find(chains[tree][generation])),
+        network_size: none,
       })
     }
   }
