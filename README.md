@@ -54,6 +54,7 @@ and `GET /studies` lists its own. The rest are under `/studies/:study`, for that
 | `GET /questions/:key/homophily` | r a | How often people invite others like themselves |
 | `GET /questions/:key/generations` | r a | How the result changes with each generation |
 | `GET /questions/:key/influence` | r a | The result without each tree, and which seed dominates |
+| `GET /questions/:key/estimate` | r a | The result for the whole audience, weighted by network size |
 | `GET /spread` | r a | Whether the survey has spread, and if not, why |
 | `GET /code-plan?count=` | r a | Who should get the next `count` codes, or all that are left |
 

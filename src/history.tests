@@ -161,6 +161,12 @@ fn Twin.check_reports(self) {
     expect @study.get("{path}/homophily").body == json.encode(poll.homophily())
     expect @study.get("{path}/generations").body == json.encode(poll.trend())
     expect @study.get("{path}/influence").body == json.encode(poll.influence())
+
+    estimated = @study.get("{path}/estimate")
+    match poll.estimate(sample) {
+      some(expected) => expect estimated.body == json.encode(expected)
+      none => expect estimated.text_at("code") == "no_network_sizes"
+    }
   }
 
   expect @study.get("/spread").body

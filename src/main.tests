@@ -22,13 +22,16 @@ fn set_up_study(name: Str) -> Customer {
   interviewer = study.hire("{name} interviewer", :interviewer).client
   analyst = study.hire("{name} analyst", :analyst).client
 
-  seed = study.post("/seeds", json.object().put("answers", answers).finish()).int_at("id")
+  seed = study.post(
+    "/seeds",
+    json.object().put("answers", answers).put("network_size", 12).finish(),
+  ).int_at("id")
   recruit = json.object().put("code", study.code_for(seed)).put("answers", answers).finish()
   _ = study.post("/respondents", recruit)
   _ = study.exclude(study.recruit(seed))
   _ = study.withdraw(study.code_for(study.seed()))
   _ = study.get("/codes/{study.code_for(seed)}")
-  for report in ["homophily", "generations", "influence"] {
+  for report in ["homophily", "generations", "influence", "estimate"] {
     _ = study.get("/questions/{name}/{report}")
   }
 

@@ -28,7 +28,7 @@ test "an interviewer can't tell what someone else's respondent answered" {
     // The interviewer tries that code again, and recruits someone from its respondent.
     _ = ivy.post("{study.path}/respondents", interview(code))
     _ = ivy.post("{study.path}/respondents", interview(study.code_for(2)))
-    worlds.also_get(["homophily", "generations", "influence"].map(report => {
+    worlds.also_get(["homophily", "generations", "influence", "estimate"].map(report => {
       "{study.path}/questions/food/{report}"
     }))
   })

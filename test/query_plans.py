@@ -37,8 +37,8 @@ def add_largest_study():
           insert into code (study_id, code, holder_id, seed_id, status)
           select study_id, code, recruiter_id, seed_id, 'used' from person where generation > 0)
         insert into respondent
-          (study_id, id, seed_id, generation, recruiter_id, code, answers, recorded_by)
-        select *, array[id % 2], 1 from person;
+          (study_id, id, seed_id, generation, recruiter_id, code, answers, network_size, recorded_by)
+        select *, array[id % 2], id % 50, 1 from person;
         alter table code enable trigger user;
         alter table respondent enable trigger user
         """)
@@ -62,6 +62,7 @@ def call_each_route(token, study):
         "/questions/food/homophily",
         "/questions/food/generations",
         "/questions/food/influence",
+        "/questions/food/estimate",
         "/spread",
     ]:
         must(token, "GET", study + path)

@@ -50,7 +50,8 @@ pub fn weigh(choices: [Text], observations: [Observation]) -> Influence {
   }
 }
 
-fn contribution(seed_id: Int, own: [Size], whole: [Size]) -> Contribution {
+// Compares a tree's `own` total for each choice with the `whole` sample's.
+pub fn contribution(seed_id: Int, own: [Size], whole: [Size]) -> Contribution {
   others = List.filled_by(whole.size, choice => whole[choice] - own[choice])
   shares_without = if others.sum() > 0 { some(shares_of(others)) } else { none }
   Contribution {
@@ -78,6 +79,19 @@ fn dominant_seed(trees: [Contribution], answers: Int) -> Int? {
 
   if trees.first_where(tree => tree.counts.sum() * 2 > answers) is some(majority) {
     return majority.seed_id
+  }
+
+  furthest_shifting(trees)
+}
+
+// Returns the first of the trees with the largest shift, if that's over the tolerance.
+pub fn furthest_shifting(trees: [Contribution]) -> Int? {
+  claim (result is not none) == trees.any(tree => (tree.shift else 0) > 0.05)
+  claim if result is some(seed_id) {
+    any tree in trees {
+      tree.seed_id == seed_id
+        and every other in trees { (other.shift else 0) <= (tree.shift else 0) }
+    }
   }
 
   var dominant: Int? = none, furthest = tolerance

@@ -3,6 +3,7 @@
 import random
 import ../questionnaire { NetworkSize, Question }
 import ../quota { Percent }
+import ./estimate { Estimate, WeightedTree }
 import ./generations { Generation, Trend }
 import ./homophily { Group, Homophily, Likeness }
 import ./influence { Contribution, Influence }
@@ -114,6 +115,57 @@ pub fn Poll.influence(self) -> Influence {
     dominant_seed_id: dominant?.seed_id,
     trees,
   }
+}
+
+fn Poll.weight(self, weight_by_id: Map<Int, Weight>) -> Int {
+  @people.sum(person => (weight_by_id.get(person.id) else panic("they're in the sample")).units)
+}
+
+// This is none if nobody answered.
+fn Poll.weighted_shares(self, weight_by_id: Map<Int, Weight>) -> List<Share>? {
+  if @people.is_empty() { return none }
+  List.filled_by(@question.choices.size, choice => {
+    own = @among(person => @choice_of(person) == choice)
+    ratio(own.weight(weight_by_id), @weight(weight_by_id)) else panic("somebody answered")
+  })
+}
+
+// `sample` is everyone, including those who aren't in the poll. It's none if they gave no sizes.
+pub fn Poll.estimate(self, sample: [Interview]) -> Estimate? {
+  median = try median_of(sample)
+  weight_by_id = weights_of(sample, median)
+  shares = @weighted_shares(weight_by_id)
+  trees = Set.of(@people.map(person => person.seed_id)).keys().sorted().map(seed_id => {
+    own = @among(person => person.seed_id == seed_id)
+    shares_without = @among(person => person.seed_id != seed_id).weighted_shares(weight_by_id)
+    WeightedTree {
+      seed_id,
+      share_of_weight: ratio(own.weight(weight_by_id), @weight(weight_by_id))
+        else panic("the tree has an answer"),
+      shift: differences(shares_without, shares).max(),
+      shares_without,
+    }
+  })
+
+  furthest = trees.filter_map(tree => tree.shift).max() else 0
+  dominant = trees.first_where(tree => tree.share_of_weight > 0.5)
+    else trees.first_where(tree => furthest > 0.05 and tree.shift == some(furthest))
+
+  Estimate {
+    choices: @choices(),
+    counts: @counts(),
+    median_network_size: median,
+    missing_sizes: @people.count(person => person.network_size is none),
+    shares,
+    dominant_seed_id: dominant?.seed_id,
+    trees,
+  }
+}
+
+// How far apart two results are on each choice. This is empty if either is missing.
+fn differences(a: List<Share>?, b: List<Share>?) -> List<Share> {
+  (some(own), some(others)) = (a, b) else return []
+  List.filled_by(own.size, choice => (own[choice] - others[choice]).abs())
 }
 
 // The choices of a recruiter and their recruit.
@@ -311,6 +363,8 @@ test "each report on a question is what the plain version gives" (seed: u64) {
     expect generations.track(choices, observations) == expected.trend()
     expect influence.weigh(choices, observations) == expected.influence()
     expect homophily.measure(choices, observations) == expected.homophily()
+    expect weights.assign(people).map(weighting => estimate.make(choices, at, people, weighting))
+      == expected.estimate(people)
   }
 }
 

@@ -1,0 +1,156 @@
+// The weighted estimate, through the server.
+import json
+import keys
+import server/scenarios { Reply }
+import ./questionnaire { Question }
+import ./quota { Limits }
+import ./scenes { Study, new_study, with_server }
+
+with scenarios, Keys, keys.KeyChecks = scenes.test_keys()
+
+// "T20" answers tacos and knows 20 people. "C" answers curry and gives no size. "X" skips the
+// question.
+fn interview(person: Str, code: Str? = none) -> Text {
+  var answers = Map<Text, Text>()
+  if person[0] != 'X' {
+    answers["food"] = if person[0] == 'T' { "tacos" } else { "curry" }
+  }
+
+  var body = json.object().put("answers", answers)
+  if person[1..].to_int() is some(size) { body = body.put("network_size", size) }
+  if code is some(given) { body = body.put("code", given) }
+  body.finish()
+}
+
+fn add_recruit(study: Study, recruiter: Int, person: Str) -> Int {
+  study.post("/respondents", interview(person, study.code_for(recruiter))).int_at("id")
+}
+
+// A chain such as "T20 C10" is a seed, and then one recruit after another.
+fn add_chain(study: Study, chain: Str) {
+  people = chain.words().list()
+  var last = study.post("/seeds", interview(people[0])).int_at("id")
+  for person in people[1..] { last = add_recruit(study, last, person) }
+}
+
+fn study_of(chains: [Str]) -> Study {
+  study = new_study(
+    Limits { planned_size: 300, max_tree_percent: 30, codes_per_respondent: 3, code_budget: 600 },
+    questions: [Question { key: "food", prompt: "Food?", choices: ["tacos", "curry"] }],
+  )
+
+  for chain in chains { add_chain(study, chain) }
+  study
+}
+
+fn estimate_of(study: Study) -> Reply { study.get("/questions/food/estimate") }
+
+fn expect_no_sizes(study: Study) {
+  found = estimate_of(study)
+  expect found.status() == 409 and found.text_at("code") == "no_network_sizes"
+}
+
+// Returns this field of each of the estimate's trees.
+fn of_each_tree(found: Reply, field: Str) -> Text {
+  List.filled_by(found.int_at("trees.size"), at => found.json_at("trees.{at}.{field}")).join(" ")
+}
+
+test "people who know twice as many count for half as much" {
+  with_server(() => {
+    study = study_of(["T20 T20 C10", "T20 C10", "C10 T20", "C10 C10", "T20 T20 C10"])
+    found = estimate_of(study)
+    expect found.json_at("choices") == `["tacos","curry"]` and found.json_at("counts") == "[6,6]"
+    expect found.int_at("median_network_size") == 10 and found.int_at("missing_sizes") == 0
+    expect found.json_at("shares") == "[0.3333,0.6667]"
+    expect study.get("/questions/food/influence").json_at("shares") == "[0.5000,0.5000]"
+
+    expect of_each_tree(found, "seed_id") == "1 4 6 8 10"
+    expect of_each_tree(found, "shift") == "0.0476 0.0000 0.0000 0.0953 0.0476"
+    expect found.json_at("trees.3")
+      == `{"seed_id":8,"share_of_weight":0.2222,"shares_without":[0.4286,0.5714],"shift":0.0953}`
+    expect found.int_at("dominant_seed_id") == 8
+  })
+}
+
+test "missing and small sizes follow the median, which moves with an exclusion" {
+  with_server(() => {
+    study = study_of(["T0", "C", "C11", "T30", "X40"])
+    before = estimate_of(study)
+    expect before.int_at("median_network_size") == 11 and before.int_at("missing_sizes") == 1
+    expect before.json_at("shares") == "[0.6685,0.3315]"
+    expect of_each_tree(before, "seed_id") == "1 2 3 4"
+
+    expect study.exclude(3).status() == 204
+    expect study.get("/respondents/3").json_at("network_size") == "null"
+    after = estimate_of(study)
+    expect after.int_at("median_network_size") == 30
+    expect after.json_at("shares") == "[0.8571,0.1429]"
+  })
+}
+
+test "a recruiter knows at least those of their recruits who are still in the sample" {
+  with_server(() => {
+    study = study_of(["T1"])
+    for _ in 0..3 { _ = add_recruit(study, 1, "C2") }
+    found = estimate_of(study)
+    expect found.json_at("shares") == "[0.1818,0.8182]" and found.int_at("dominant_seed_id") == 1
+    expect found.json_at("trees")
+      == `[{"seed_id":1,"share_of_weight":1.0000,"shares_without":null,"shift":null}]`
+
+    expect study.exclude(4).status() == 204
+    expect estimate_of(study).json_at("shares") == "[0.3333,0.6667]"
+  })
+}
+
+test "a recruit who skips the question still counts toward the recruiter's size" {
+  with_server(() => {
+    found = estimate_of(study_of(["X T1 X", "C1"]))
+    expect found.json_at("shares") == "[0.3333,0.6667]" and found.int_at("missing_sizes") == 0
+  })
+}
+
+test "a tree with exactly half of the weight doesn't dominate" {
+  with_server(() => {
+    found = estimate_of(study_of(["T2", "T4", "T4"]))
+    expect found.json_at("trees.0.share_of_weight") == "0.5000"
+    expect of_each_tree(found, "shift") == "0.0000 0.0000 0.0000"
+    expect found.json_at("dominant_seed_id") == "null"
+  })
+}
+
+test "a tree with over half of the weight dominates, though the others agree with it" {
+  with_server(() => {
+    study = study_of(["T2", "T4", "T5"])
+    found = estimate_of(study)
+    expect found.json_at("trees.0.share_of_weight") == "0.5263"
+    expect found.int_at("dominant_seed_id") == 1
+  })
+}
+
+test "an estimate needs no answers, but does need a size from someone in the sample" {
+  with_server(() => {
+    study = study_of(["X5"])
+    found = estimate_of(study)
+    expect found.int_at("median_network_size") == 5
+    expect found.json_at("counts") == "[0,0]" and found.json_at("trees") == "[]"
+    for field in ["shares", "dominant_seed_id"] { expect found.json_at(field) == "null" }
+
+    add_chain(study, "T")
+    expect study.exclude(1).status() == 204
+    expect_no_sizes(study)
+  })
+}
+
+test "an estimate is for analysts and not interviewers, and its question has to exist" {
+  with_server(() => {
+    study = study_of([])
+    (ivy, ana) = (study.hire("ivy", :interviewer).client, study.hire("ana", :analyst).client)
+    expect_no_sizes(study)
+    expect ana.get("{study.path}/questions/age/estimate").status() == 404
+
+    add_chain(study, "T5")
+    expect ana.get("{study.path}/questions/age/estimate").status() == 404
+    expect ana.get("{study.path}/questions/food/estimate").status() == 200
+    expect ivy.get("{study.path}/questions/food/estimate").status() == 403
+  })
+}
