@@ -69,6 +69,7 @@ test "people who know twice as many count for half as much" {
     expect found.json_at("trees.3")
       == `{"seed_id":8,"share_of_weight":0.2222,"shares_without":[0.4286,0.5714],"shift":0.0953}`
     expect found.int_at("dominant_seed_id") == 8
+    expect found.json_at("margins") == "[0.2334,0.2334]"
   })
 }
 
@@ -79,6 +80,7 @@ test "missing and small sizes follow the median, which moves with an exclusion" 
     expect before.int_at("median_network_size") == 11 and before.int_at("missing_sizes") == 1
     expect before.json_at("shares") == "[0.6685,0.3315]"
     expect of_each_tree(before, "seed_id") == "1 2 3 4"
+    expect before.json_at("margins") == "[1.0000,1.0000]"
 
     expect study.exclude(3).status() == 204
     expect study.get("/respondents/3").json_at("network_size") == "null"
@@ -96,6 +98,7 @@ test "a recruiter knows at least those of their recruits who are still in the sa
     expect found.json_at("shares") == "[0.1818,0.8182]" and found.int_at("dominant_seed_id") == 1
     expect found.json_at("trees")
       == `[{"seed_id":1,"share_of_weight":1.0000,"shares_without":null,"shift":null}]`
+    expect found.json_at("margins") == "null"
 
     expect study.exclude(4).status() == 204
     expect estimate_of(study).json_at("shares") == "[0.3333,0.6667]"
@@ -133,7 +136,7 @@ test "an estimate needs no answers, but does need a size from someone in the sam
     found = estimate_of(study)
     expect found.int_at("median_network_size") == 5
     expect found.json_at("counts") == "[0,0]" and found.json_at("trees") == "[]"
-    for field in ["shares", "dominant_seed_id"] { expect found.json_at(field) == "null" }
+    for field in ["shares", "margins", "dominant_seed_id"] { expect found.json_at(field) == "null" }
 
     add_chain(study, "T")
     expect study.exclude(1).status() == 204

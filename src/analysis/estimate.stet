@@ -21,6 +21,7 @@ pub data Estimate {
   median_network_size: Int,
   missing_sizes: Int,  // Among those who answered.
   shares: List<Share>?,
+  margins: List<Share>?,  // None unless there are two trees to compare.
   dominant_seed_id: Int?,
   trees: List<WeightedTree>,  // Only those that have answers.
 }
@@ -42,6 +43,7 @@ pub fn make(choices: [Text], at: Size, interviews: [Interview], weighting: Weigh
       each => each.answers[at] is not none and each.network_size is none
     ),
     shares: if answers.is_empty() { none } else { shares_of(whole) },
+    margins: if trees.size < 2 { none } else { margins(trees, shares_of(whole)) },
     dominant_seed_id: dominant_seed(trees),
     trees: trees.map(tree => WeightedTree {
       seed_id: tree.seed_id,
@@ -88,4 +90,19 @@ fn contributions(answers: [WeightedAnswer], whole: [Size]) -> List<Contribution>
 fn dominant_seed(trees: [Contribution]) -> Int? {
   trees.first_where(tree => tree.share_of_answers > 0.5)?.seed_id
     else influence.furthest_shifting(trees)
+}
+
+// A choice's margin grows with how far leaving out each tree moves its share.
+fn margins(trees: [Contribution], shares: [Share]) -> List<Share> {
+  List.filled_by(shares.size, choice => margin(trees.sum(tree => {
+    without = tree.shares_without else panic("another tree has answers")
+    (without[choice] - shares[choice]).units.pow(2)
+  })))
+}
+
+// Returns twice the square root of a sum of `squares` of ten-thousandths, rounded up, and at
+// most 1. Doubling under the root leaves only one thing to round.
+fn margin(squares: Int) -> Share {
+  root = (4 * squares).isqrt()
+  min(Share.units(if root * root < 4 * squares { root + 1 } else { root }), 1)
 }

@@ -35,3 +35,14 @@ test "a shift has to be over 0.05, and a tie goes to the earlier seed" {
   expect estimated([[5_500, 4_500], [4_500, 5_500]]).dominant_seed_id is none
   expect estimated([[5_501, 4_499], [4_499, 5_501]]).dominant_seed_id == 1
 }
+
+test "a margin is rounded up once, after it's doubled, and stops at 1" {
+  expect margin(0) == 0 and margin(25) == 0.001
+  expect margin(26) == 0.0011  // Twice 5.099 is 10.2. Rounding the root first would give 12.
+  expect margin(24_995_000) == 0.9999 and margin(24_995_001) == 1 and margin(25_000_001) == 1
+}
+
+test "trees that agree give a margin of 0, however few their answers" {
+  expect estimated([[1, 1], [1, 1]]).margins == some([0, 0])
+  expect estimated([[1, 1], [0, 0]]).margins is none
+}

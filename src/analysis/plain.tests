@@ -151,15 +151,28 @@ pub fn Poll.estimate(self, sample: [Interview]) -> Estimate? {
   dominant = trees.first_where(tree => tree.share_of_weight > 0.5)
     else trees.first_where(tree => furthest > 0.05 and tree.shift == some(furthest))
 
+  margins = List.filled_by(if trees.size >= 2 { @question.choices.size } else { 0 }, choice => {
+    margin_of(trees.map(tree => differences(tree.shares_without, shares)[choice]))
+  })
+
   Estimate {
     choices: @choices(),
     counts: @counts(),
     median_network_size: median,
     missing_sizes: @people.count(person => person.network_size is none),
     shares,
+    margins: if margins.is_empty() { none } else { margins },
     dominant_seed_id: dominant?.seed_id,
     trees,
   }
+}
+
+// Tries each margin from 0 up, until half of it is at least the root of the sum of squares.
+fn margin_of(moves: [Share]) -> Share {
+  squares = moves.sum(move => move.units * move.units)
+  var units = 0
+  while units < 10_000 and units * units / 4 < squares { units += 1 }
+  Share.units(units)
 }
 
 // How far apart two results are on each choice. This is empty if either is missing.
