@@ -84,7 +84,7 @@ recruit and recruiter gave the same answer, and it's 0 if no recruit could have 
 | `near_seeds` | Under half of the sample is in generation 3 or later |
 | `oversized_tree` | A tree has more than `max_tree_percent` of the sample so far |
 | `unsettled` | A question has no generation from which its cumulative shares stay within 0.05 of the whole sample's, with a quarter of its answers coming later |
-| `dominated` | One tree gave over half of a question's answers, or leaving it out moves a share by over 0.05 |
+| `dominated` | One tree gave over half of a question's answers, or leaving it out moves a share by over 0.05. Or the question's estimate has a dominant seed, which is its `weighted_dominant_seed_id` |
 | `closed_groups` | A question has a closed group, or its `overall` homophily index is over 0.7. A null index doesn't count |
 
 A *group* is the recruiters who gave one answer to a question. It's *closed* if its own `index`, as

@@ -17,8 +17,9 @@ QUESTIONS = [{"key": f"q{n}", "prompt": "é" * 500, "choices": CHOICES} for n in
 rng = random.Random(1)
 
 
-def answers():
-    return {question["key"]: rng.choice(CHOICES) for question in QUESTIONS}
+def interview():
+    answers = {question["key"]: rng.choice(CHOICES) for question in QUESTIONS}
+    return {"answers": answers, "network_size": rng.randint(0, 10_000)}
 
 
 def timed(method, path, body=None):
@@ -37,14 +38,14 @@ with running() as server:
         QUESTIONS, planned_size=CODES, max_tree_percent=100, codes_per_respondent=10, code_budget=CODES
     )
     for _ in range(SEEDS):
-        last = untimed("POST", "/seeds", {"answers": answers()})["id"]
+        last = untimed("POST", "/seeds", interview())["id"]
     assert call(token, "POST", study + "/seeds", {"answers": {}})[1]["code"] == "too_many_seeds"
     assert timed("GET", "/code-plan")["codes_planned"] == SEEDS * 10
 
     for n in range(1, CODES + 1):
         send = timed if n % 2_500 == 0 else untimed
         code = send("POST", f"/respondents/{last}/codes", {"count": 1})["codes"][0]
-        last = send("POST", "/respondents", {"code": code, "answers": answers()})["id"]
+        last = send("POST", "/respondents", {"code": code, **interview()})["id"]
 
     assert timed("GET", "/code-plan")["codes_left"] == 0
     assert timed("GET", "/trees")["sample_size"] == SEEDS + CODES
@@ -52,7 +53,11 @@ with running() as server:
     assert timed("GET", "/questions/q0/homophily")["overall"]["pairs"] == CODES
     assert len(timed("GET", "/questions/q0/generations")["generations"]) == CODES + 1
     assert timed("GET", "/questions/q0/influence")["dominant_seed_id"] == SEEDS
-    assert timed("GET", "/spread")["concerns"] == ["dominated"]
+    estimate = timed("GET", "/questions/q0/estimate")
+    assert len(estimate["trees"]) == SEEDS and estimate["dominant_seed_id"] == SEEDS
+    verdict = timed("GET", "/spread")
+    assert verdict["concerns"] == ["dominated"]
+    assert all(question["weighted_dominant_seed_id"] == SEEDS for question in verdict["questions"])
     assert len(timed("GET", "/respondents")["items"]) == 100
     assert timed("GET", "/codes?status=open")["items"] == []
     timed("POST", f"/respondents/{last}/exclusion", {"reason": "é" * 1_000})

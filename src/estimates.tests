@@ -1,4 +1,4 @@
-// The weighted estimate, through the server.
+// The weighted estimate and its part in the verdict, through the server.
 import json
 import keys
 import server/scenarios { Reply }
@@ -127,6 +127,11 @@ test "a tree with over half of the weight dominates, though the others agree wit
     found = estimate_of(study)
     expect found.json_at("trees.0.share_of_weight") == "0.5263"
     expect found.int_at("dominant_seed_id") == 1
+
+    verdict = study.get("/spread")
+    expect verdict.json_at("concerns").contains(`"dominated"`)
+    expect verdict.json_at("questions.0.dominant_seed_id") == "null"
+    expect verdict.int_at("questions.0.weighted_dominant_seed_id") == 1
   })
 }
 
@@ -155,5 +160,70 @@ test "an estimate is for analysts and not interviewers, and its question has to 
     expect ana.get("{study.path}/questions/age/estimate").status() == 404
     expect ana.get("{study.path}/questions/food/estimate").status() == 200
     expect ivy.get("{study.path}/questions/food/estimate").status() == 403
+  })
+}
+
+// ## The verdict
+
+// One chain of taco sellers, who all give `first_size`, and 19 mixed ones, who give `other_size`.
+fn twenty_chains(first_size: Str, other_size: Str) -> Study {
+  study = study_of([])
+  for (copies, foods, size) in [
+    (1, "TTTTTTTT", first_size),
+    (9, "TTCCTTCC", other_size),
+    (10, "CCTTCCTT", other_size),
+  ] {
+    chain = foods.char_list().map(food => "{food}{size}").join(" ")
+    for _ in 0..copies { add_chain(study, chain) }
+  }
+
+  study
+}
+
+fn expect_verdict(study: Study, weighted_dominant_seed_id: Str, concerns: Str) {
+  found = study.get("/spread")
+  expect found.json_at("concerns") == concerns
+  expect found.json_at("has_spread") == "{concerns == "[]"}"
+  expect found.json_at("questions.0.dominant_seed_id") == "null"
+  expect found.json_at("questions.0.weighted_dominant_seed_id") == weighted_dominant_seed_id
+}
+
+test "equal sizes change neither the shares nor the verdict" {
+  with_server(() => {
+    study = twenty_chains("20", "20")
+    expect estimate_of(study).json_at("shares") == "[0.5250,0.4750]"
+    expect study.get("/questions/food/influence").json_at("shares") == "[0.5250,0.4750]"
+    expect_verdict(study, "null", "[]")
+  })
+}
+
+test "a tree that only dominates by weight holds a survey back" {
+  with_server(() => {
+    study = twenty_chains("4", "20")
+    found = estimate_of(study)
+    expect found.json_at("shares") == "[0.6042,0.3958]"
+    expect found.json_at("trees.0.share_of_weight") == "0.2083"
+    expect found.json_at("trees.0.shift") == "0.1042"
+    expect_verdict(study, "1", `["dominated"]`)
+  })
+}
+
+test "a survey with no network sizes has no estimate, and can still have spread" {
+  with_server(() => {
+    study = twenty_chains("", "")
+    expect_no_sizes(study)
+    expect_verdict(study, "null", "[]")
+  })
+}
+
+test "an excluded respondent's size changes no result" {
+  with_server(() => {
+    results = ["C0", "C10000", "C"].map(fake => {
+      study = study_of(["T3 {fake} C", "C8 T20", "T"])
+      expect study.exclude(2).status() == 204
+      estimate_of(study).body + study.get("/spread").body
+    })
+
+    expect results[0] == results[2] and results[1] == results[2]
   })
 }

@@ -256,12 +256,14 @@ pub fn verdict(questions: [Question], sample: [Interview], max_tree_percent: Int
       key: question.key,
       settled_at: answers.trend().settled_at,
       dominant_seed_id: answers.influence().dominant_seed_id,
+      weighted_dominant_seed_id: answers.estimate(sample)?.dominant_seed_id,
       homophily: answers.homophily().overall.index,
       closed_choices: answers.closed_choices(),
     }
 
     if finding.settled_at is none { concerns.add(:unsettled) }
     if finding.dominant_seed_id is not none { concerns.add(:dominated) }
+    if finding.weighted_dominant_seed_id is not none { concerns.add(:dominated) }
     if (finding.homophily else 0) > 0.7 { concerns.add(:closed_groups) }
     if finding.closed_choices.size > 0 { concerns.add(:closed_groups) }
     findings.push(finding)
@@ -394,6 +396,13 @@ test "the drawn surveys raise each concern, and some of them have spread" {
   for concern in Concern.all { expect verdicts.any(found => found.concerns.has(concern)) }
 
   expect verdicts.any(found => found.has_spread)
+
+  // Each kind of dominant seed turns up without the other.
+  kinds = verdicts.flat_map(found => found.questions.map(finding => {
+    (finding.dominant_seed_id is none, finding.weighted_dominant_seed_id is none)
+  }))
+
+  expect kinds.has((true, false)) and kinds.has((false, true))
 }
 
 test "the verdict on a group that keeps to itself is what the plain version gives" (seed: u64) {

@@ -2,11 +2,13 @@
 import json { Json }
 import ../questionnaire { Question }
 import ../quota { Percent }
+import ./estimate
 import ./generations
 import ./homophily { Homophily, pairs_from, pairs_in, pairs_into, pairs_within }
 import ./influence
 import ./sample { Interview, Observation }
 import ./shares { Share, share }
+import ./weights { Weighting }
 
 // A seed's circle is their friends, and their friends' friends.
 const last_generation_in_circle = 2
@@ -22,13 +24,14 @@ pub type Concern =
   | near_seeds      // Under half of the sample is outside the seeds' circles.
   | oversized_tree  // A tree has more than its permitted share of the sample so far.
   | unsettled       // A result is still moving from one generation to the next.
-  | dominated       // A result depends on one seed.
+  | dominated       // A result depends on one seed, by count or by weight.
   | closed_groups   // People, or one group of them, mostly invite those who answer as they do.
 
 pub data Finding {
   key: Text,
   settled_at: Int?,
   dominant_seed_id: Int?,
+  weighted_dominant_seed_id: Int?,  // The estimate's, or none if there are no network sizes.
   homophily: Share?,
   closed_choices: List<Text>,
 }
@@ -65,8 +68,9 @@ pub fn judge(questions: [Question], interviews: [Interview], max_tree_percent: P
 
   // One question is enough to hold a survey back.
   claim result.concerns.has(:unsettled) == result.questions.any(each => each.settled_at is none)
-  claim result.concerns.has(:dominated)
-    == result.questions.any(each => each.dominant_seed_id is not none)
+  claim result.concerns.has(:dominated) == result.questions.any(
+    each => each.dominant_seed_id is not none or each.weighted_dominant_seed_id is not none
+  )
   claim result.concerns.has(:closed_groups)
     == result.questions.any(each => (each.homophily else 0) > 0.7 or each.closed_choices.size > 0)
   claim result.has_spread == result.concerns.is_empty()
@@ -95,13 +99,17 @@ pub fn judge(questions: [Question], interviews: [Interview], max_tree_percent: P
 
   beyond = interviews.count(interview => interview.generation > last_generation_in_circle)
   oversized_trees = oversized(interviews, max_tree_percent)
-  findings = List.filled_by(questions.size, at => examine(questions[at], at, interviews))
+  weighting = weights.assign(interviews)
+  findings = List.filled_by(questions.size, at => examine(questions[at], at, interviews, weighting))
 
   concerns = Concern.all.filter(concern => match concern {
     :near_seeds => beyond == 0 or beyond * 2 < interviews.size
     :oversized_tree => not oversized_trees.is_empty()
     :unsettled => findings.any(finding => finding.settled_at is none)
-    :dominated => findings.any(finding => finding.dominant_seed_id is not none)
+    :dominated => findings.any(
+      finding => finding.dominant_seed_id is not none
+        or finding.weighted_dominant_seed_id is not none
+    )
     :closed_groups =>
       findings.any(finding => is_high(finding.homophily) or not finding.closed_choices.is_empty())
   })
@@ -140,7 +148,12 @@ spec fn tree_size(interviews: [Interview], seed_id: Int) -> Int {
   interviews.count(interview => interview.seed_id == seed_id)
 }
 
-fn examine(question: Question, at: Size, interviews: [Interview]) -> Finding {
+fn examine(
+  question: Question,
+  at: Size,
+  interviews: [Interview],
+  weighting: Weighting?,
+) -> Finding {
   claim every seed_id: Int {
     if gave_most_answers(interviews, seed_id, at) { result.dominant_seed_id is not none }
   }
@@ -159,6 +172,11 @@ fn examine(question: Question, at: Size, interviews: [Interview]) -> Finding {
     key: question.key,
     settled_at: generations.track(choices, observations).settled_at,
     dominant_seed_id: influence.weigh(choices, observations).dominant_seed_id,
+    weighted_dominant_seed_id: if weighting is some(found) {
+      estimate.make(choices, at, interviews, found).dominant_seed_id
+    } else {
+      none
+    },
     homophily: mixing.overall.index,
     closed_choices: closed_choices(mixing),
   }
@@ -218,6 +236,10 @@ spec fn is_about(finding: Finding, question: Question, at: Size, interviews: [In
   finding.key == question.key
     and finding.settled_at == generations.track(choices, observations).settled_at
     and finding.dominant_seed_id == influence.weigh(choices, observations).dominant_seed_id
+    and finding.weighted_dominant_seed_id == match weights.assign(interviews) {
+      some(weighting) => estimate.make(choices, at, interviews, weighting).dominant_seed_id
+      none => none
+    }
     and finding.homophily == homophily.measure(choices, observations).overall.index
     and finding.closed_choices
       == closed_among(homophily.measure(choices, observations), choices.size)

@@ -66,6 +66,7 @@ test "a question that everyone skipped hasn't settled" {
     key: "q1",
     settled_at: none,
     dominant_seed_id: none,
+    weighted_dominant_seed_id: none,
     homophily: none,
     closed_choices: [],
   }
