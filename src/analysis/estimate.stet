@@ -32,9 +32,24 @@ data WeightedAnswer { seed_id: Int, choice: Size, weight: Size }
 
 // Returns the estimate for the question at position `at`. The weighting is that of `interviews`.
 pub fn make(choices: [Text], at: Size, interviews: [Interview], weighting: Weighting) -> Estimate {
+  // The verdict follows from the numbers that are shown beside it.
+  claim (result.dominant_seed_id is not none)
+    == result.trees.any(tree => tree.share_of_weight > 0.5 or (tree.shift else 0) > 0.05)
+
+  // And it follows from the weights themselves.
+  claim every seed_id: Int {
+    if has_most_weight(interviews, at, weighting.weights, seed_id) {
+      result.dominant_seed_id is not none
+    }
+  }
+
   answers = weighted_answers(interviews, at, weighting.weights)
   whole = add_up(choices.size, answers)
   trees = contributions(answers, whole)
+  prove every seed_id: Int {
+    if tree_weight(answers, seed_id) > 0 { answers.any(each => each.seed_id == seed_id) }
+  }
+
   Estimate {
     choices,
     counts: count_choices(choices.size, answers),
@@ -55,8 +70,18 @@ pub fn make(choices: [Text], at: Size, interviews: [Interview], weighting: Weigh
 }
 
 fn weighted_answers(interviews: [Interview], at: Size, weights: [Size]) -> List<WeightedAnswer> {
+  claim result.sum(each => each.weight) == weight_in(interviews, at, weights, none)
+  claim every seed_id: Int {
+    tree_weight(result, seed_id) == weight_in(interviews, at, weights, seed_id)
+  }
+
   var answers = List<WeightedAnswer>()
   for person, interview in interviews {
+    invariant answers.sum(each => each.weight) == weight_in(interviews[..person], at, weights, none)
+    invariant every seed_id: Int {
+      tree_weight(answers, seed_id) == weight_in(interviews[..person], at, weights, seed_id)
+    }
+
     if interview.answers[at] is some(choice) {
       answers.push(WeightedAnswer { seed_id: interview.seed_id, choice, weight: weights[person] })
     }
@@ -73,6 +98,11 @@ fn count_choices(choices: Size, answers: [WeightedAnswer]) -> List<Size> {
 
 // Returns the total weight of each of the `choices`.
 fn add_up(choices: Size, answers: [WeightedAnswer]) -> List<Size> {
+  claim result.size == choices and result.sum() == answers.sum(each => each.weight)
+  claim every choice in 0..choices {
+    result[choice] == answers.sum(each => if each.choice == choice { Int(each.weight) } else { 0 })
+  }
+
   var totals = List.filled(choices, Size(0))
   for answer in answers { totals[answer.choice] += answer.weight }
   totals
@@ -80,6 +110,13 @@ fn add_up(choices: Size, answers: [WeightedAnswer]) -> List<Size> {
 
 // Compares the trees as the influence report does, with weights in place of its counts.
 fn contributions(answers: [WeightedAnswer], whole: [Size]) -> List<Contribution> {
+  claim every answer in answers { result.any(tree => tree.seed_id == answer.seed_id) }
+  claim every tree in result {
+    if tree_weight(answers, tree.seed_id) * 100_000 > whole.sum() * 50_005 {
+      tree.share_of_answers > 0.5
+    }
+  }
+
   answers
     .group_by(answer => answer.seed_id)
     .map((seed_id, own) => influence.contribution(seed_id, add_up(whole.size, own), whole))
@@ -88,6 +125,9 @@ fn contributions(answers: [WeightedAnswer], whole: [Size]) -> List<Contribution>
 
 // Unlike in the influence report, a majority is judged by the share that's shown.
 fn dominant_seed(trees: [Contribution]) -> Int? {
+  claim (result is not none)
+    == trees.any(tree => tree.share_of_answers > 0.5 or (tree.shift else 0) > 0.05)
+
   trees.first_where(tree => tree.share_of_answers > 0.5)?.seed_id
     else influence.furthest_shifting(trees)
 }
@@ -103,6 +143,34 @@ fn margins(trees: [Contribution], shares: [Share]) -> List<Share> {
 // Returns twice the square root of a sum of `squares` of ten-thousandths, rounded up, and at
 // most 1. Doubling under the root leaves only one thing to round.
 fn margin(squares: Int) -> Share {
+  claim result <= 1 and (result == 1 or result.units * result.units >= 4 * squares)
+  claim result == 0 or (result > 0 and (result.units - 1) * (result.units - 1) < 4 * squares)
+
   root = (4 * squares).isqrt()
   min(Share.units(if root * root < 4 * squares { root + 1 } else { root }), 1)
+}
+
+// A share has to be over 0.50005 to be shown as over 0.5.
+pub spec fn has_most_weight(
+  interviews: [Interview],
+  at: Size,
+  weights: [Size],
+  seed_id: Int,
+) -> Bool {
+  weight_in(interviews, at, weights, seed_id) * 100_000
+    > weight_in(interviews, at, weights, none) * 50_005
+}
+
+// The weight of those who answered, in one tree or in all of them.
+spec fn weight_in(interviews: [Interview], at: Size, weights: [Size], seed_id: Int?) -> Int {
+  if interviews.is_empty() { return 0 }
+  last = interviews.size - 1
+  counts = interviews[last].has_answered(at)
+    and (seed_id else interviews[last].seed_id) == interviews[last].seed_id
+  weight_in(interviews[..last], at, weights, seed_id)
+    + if counts { Int(weights.get(last) else 0) } else { 0 }
+}
+
+spec fn tree_weight(answers: [WeightedAnswer], seed_id: Int) -> Int {
+  answers.filter(each => each.seed_id == seed_id).sum(each => each.weight)
 }

@@ -52,6 +52,9 @@ pub fn weigh(choices: [Text], observations: [Observation]) -> Influence {
 
 // Compares a tree's `own` total for each choice with the `whole` sample's.
 pub fn contribution(seed_id: Int, own: [Size], whole: [Size]) -> Contribution {
+  claim result.seed_id == seed_id and result.counts == own
+  claim if own.sum() * 100_000 > whole.sum() * 50_005 { result.share_of_answers > 0.5 }
+
   others = List.filled_by(whole.size, choice => whole[choice] - own[choice])
   shares_without = if others.sum() > 0 { some(shares_of(others)) } else { none }
   Contribution {

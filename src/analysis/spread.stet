@@ -82,6 +82,25 @@ pub fn judge(questions: [Question], interviews: [Interview], max_tree_percent: P
     }
   }
 
+  // Nor is one whose estimate shows a tree with over half of the weight.
+  claim if weights.assign(interviews) is some(weighting) {
+    every at in 0..questions.size {
+      every tree in estimate.make(questions[at].labels(), at, interviews, weighting).trees {
+        not (result.has_spread and tree.share_of_weight > 0.5)
+      }
+    }
+  }
+
+  // Nor, going by the weights themselves, is one in which a tree has enough to be shown that way.
+  claim if weights.assign(interviews) is some(weighting) {
+    every at in 0..questions.size {
+      every seed_id: Int {
+        not (result.has_spread
+          and estimate.has_most_weight(interviews, at, weighting.weights, seed_id))
+      }
+    }
+  }
+
   // Nor is one whose homophily report shows a closed group.
   claim every at in 0..questions.size {
     report = homophily.measure(questions[at].labels(), sample.observe(interviews, at))
