@@ -1,8 +1,8 @@
 // Estimates what the whole audience would answer, by giving each answer its respondent's weight.
 import json { Json }
 import ./influence { Contribution }
-import ./sample { Interview }
-import ./shares { Share, shares_of }
+import ./sample { Interview, times_chosen }
+import ./shares { Share, is_nearest, only_one_is_nearest, scaling_keeps_share, shares_of }
 import ./weights { Weighting }
 
 // These are as in the influence report, but by weight.
@@ -43,21 +43,42 @@ pub fn make(choices: [Text], at: Size, interviews: [Interview], weighting: Weigh
     }
   }
 
+  // Each answer is counted once, and equal weights make no difference.
+  claim result.counts.size == choices.size and every choice in 0..choices.size {
+    result.counts[choice] == times_chosen(interviews, at, choice)
+  }
+
+  claim (result.shares is none) == (result.counts.sum() == 0)
+  claim if result.shares is some(shares) { shares.size == choices.size }
+  claim if result.shares is some(shares) and are_equal(weighting.weights) {
+    every choice, count in result.counts { is_nearest(shares[choice], count, result.counts.sum()) }
+  }
+
   answers = weighted_answers(interviews, at, weighting.weights)
-  whole = add_up(choices.size, answers)
+  (counts, whole) = (count_choices(choices.size, answers), add_up(choices.size, answers))
   trees = contributions(answers, whole)
   prove every seed_id: Int {
     if tree_weight(answers, seed_id) > 0 { answers.any(each => each.seed_id == seed_id) }
   }
 
+  shares = if answers.is_empty() { none } else { some(shares_of(whole)) }
+  proof if shares is some(found) and are_equal(weighting.weights) {
+    weight = answers[0].weight
+    prove answers.all(each => each.weight == weight)
+    prove weight > 0
+    prove every choice, count in counts { is_nearest(found[choice], count, answers.size) } by {
+      scaling_keeps_share(found[choice], count, answers.size, weight)
+    }
+  }
+
   Estimate {
     choices,
-    counts: count_choices(choices.size, answers),
+    counts,
     median_network_size: weighting.median,
     missing_sizes: interviews.count(
       each => each.answers[at] is not none and each.network_size is none
     ),
-    shares: if answers.is_empty() { none } else { shares_of(whole) },
+    shares,
     margins: if trees.size < 2 { none } else { margins(trees, shares_of(whole)) },
     dominant_seed_id: dominant_seed(trees),
     trees: trees.map(tree => WeightedTree {
@@ -75,8 +96,18 @@ fn weighted_answers(interviews: [Interview], at: Size, weights: [Size]) -> List<
     tree_weight(result, seed_id) == weight_in(interviews, at, weights, seed_id)
   }
 
+  claim every answer in result { weights.has(answer.weight) }
+  claim every choice: Int {
+    result.count(each => each.choice == choice) == times_chosen(interviews, at, choice)
+  }
+
   var answers = List<WeightedAnswer>()
   for person, interview in interviews {
+    invariant every answer in answers { weights.has(answer.weight) }
+    invariant every choice: Int {
+      answers.count(each => each.choice == choice) == times_chosen(interviews[..person], at, choice)
+    }
+
     invariant answers.sum(each => each.weight) == weight_in(interviews[..person], at, weights, none)
     invariant every seed_id: Int {
       tree_weight(answers, seed_id) == weight_in(interviews[..person], at, weights, seed_id)
@@ -91,6 +122,11 @@ fn weighted_answers(interviews: [Interview], at: Size, weights: [Size]) -> List<
 }
 
 fn count_choices(choices: Size, answers: [WeightedAnswer]) -> List<Size> {
+  claim result.size == choices and result.sum() == answers.size
+  claim every choice in 0..choices {
+    result[choice] == answers.count(each => each.choice == choice)
+  }
+
   var counts = List.filled(choices, Size(0))
   for answer in answers { counts[answer.choice] += 1 }
   counts
@@ -101,6 +137,14 @@ fn add_up(choices: Size, answers: [WeightedAnswer]) -> List<Size> {
   claim result.size == choices and result.sum() == answers.sum(each => each.weight)
   claim every choice in 0..choices {
     result[choice] == answers.sum(each => if each.choice == choice { Int(each.weight) } else { 0 })
+  }
+
+  claim every weight: Int {
+    if answers.all(each => each.weight == weight) {
+      result.sum() == answers.size * weight and every choice in 0..choices {
+        result[choice] == answers.count(each => each.choice == choice) * weight
+      }
+    }
   }
 
   var totals = List.filled(choices, Size(0))
@@ -173,4 +217,45 @@ spec fn weight_in(interviews: [Interview], at: Size, weights: [Size], seed_id: I
 
 spec fn tree_weight(answers: [WeightedAnswer], seed_id: Int) -> Int {
   answers.filter(each => each.seed_id == seed_id).sum(each => each.weight)
+}
+
+spec fn are_equal(weights: [Size]) -> Bool {
+  every weight in weights { weight == weights[0] }
+}
+
+// When everyone has the same used size, the estimate's shares are exactly the influence report's.
+pub proof fn equal_sizes_change_nothing(
+  choices: [Text],
+  at: Size,
+  interviews: [Interview],
+  used: Int,
+) {
+  claim if weights.assign(interviews) returns some(weighting)
+      and interviews.all(each => weights.size_used_for(each, interviews, weighting.median) == used)
+      and make(choices, at, interviews, weighting) returns weighted
+      and sample.observe(interviews, at) returns observations
+      and influence.weigh(choices, observations) returns plain {
+    weighted.shares == plain.shares
+  }
+
+  if weights.assign(interviews) returns some(weighting)
+      and interviews.all(each => weights.size_used_for(each, interviews, weighting.median) == used)
+      and make(choices, at, interviews, weighting) returns weighted
+      and sample.observe(interviews, at) returns observations
+      and influence.weigh(choices, observations) returns plain {
+    prove weighting.weights.all(each => each == 1_000_000_000 / used)
+    prove are_equal(weighting.weights)
+    prove weighted.counts == plain.counts
+    if weighted.shares is some(own) and plain.shares is some(others) {
+      prove every choice in 0..choices.size { own[choice] == others[choice] } by {
+        only_one_is_nearest(own[choice], others[choice], plain.counts[choice], plain.counts.sum())
+      }
+
+      prove own.size == others.size
+      prove own == others
+    }
+
+    prove (weighted.shares is none) == (plain.shares is none)
+    prove weighted.shares == plain.shares
+  }
 }

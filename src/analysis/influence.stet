@@ -38,6 +38,9 @@ pub fn weigh(choices: [Text], observations: [Observation]) -> Influence {
     }
   }
 
+  claim result.counts == sample.tally(choices.size, observations)
+  claim result.shares == if observations.is_empty() { none } else { some(shares_of(result.counts)) }
+
   counts = sample.tally(choices.size, observations)
   by_seed = sample.tally_by(choices.size, observations, each => each.seed_id)
   trees = by_seed.map(((seed_id, own)) => contribution(seed_id, own, counts))

@@ -15,6 +15,14 @@ pub spec fn Interview.has_answered(self, question: Size) -> Bool {
   question < @answers.size and @answers[question] is not none
 }
 
+pub spec fn times_chosen(interviews: [Interview], question: Size, choice: Int) -> Int {
+  interviews.count(
+    each => each.has_answered(question)
+      and each.answers[question] is some(given)
+      and given == choice
+  )
+}
+
 // One answer to a question, and where in the recruitment it came from.
 pub data Observation {
   seed_id: Int,
@@ -38,6 +46,10 @@ pub fn observe(interviews: [Interview], question: Size) -> List<Observation> {
   claim every seed_id: Int {
     result.count(each => each.seed_id == seed_id)
       == interviews.count(each => each.seed_id == seed_id and each.has_answered(question))
+  }
+
+  claim every choice: Int {
+    result.count(each => each.choice == choice) == times_chosen(interviews, question, choice)
   }
 
   choices = Map.of(interviews, interview => (interview.id, interview.answers[question]))

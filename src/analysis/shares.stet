@@ -6,6 +6,8 @@ pub type Share = Decimal(4)
 
 // Returns `part / whole` to the nearest ten-thousandth, or none if there's no whole.
 pub fn share(part: Int, whole: Int) -> Share? {
+  claim if whole > 0 { result is some(found) and is_nearest(found, part, whole) }
+
   if whole == 0 { return none }
   Share.units(part.mul_div(10_000, whole, :half_even) else panic("a part is never that large"))
 }
@@ -13,11 +15,34 @@ pub fn share(part: Int, whole: Int) -> Share? {
 expect share(2, 3) == some(0.6667)
 expect share(0, 0) is none
 
+// No other ten-thousandth is nearer to `part / whole`, and if two are as near, it's the even one.
+pub spec fn is_nearest(shown: Share, part: Int, whole: Int) -> Bool {
+  twice_error = 2 * (shown.units * whole - part * 10_000)
+  -whole < twice_error < whole or (-whole <= twice_error <= whole and shown.units % 2 == 0)
+}
+
+// Multiplying a part and its whole by the same factor doesn't change how the share is shown.
+pub proof fn scaling_keeps_share(shown: Share, part: Int, whole: Int, factor: Int) {
+  claim if factor > 0 and is_nearest(shown, part * factor, whole * factor) {
+    is_nearest(shown, part, whole)
+  }
+}
+
+pub proof fn only_one_is_nearest(a: Share, b: Share, part: Int, whole: Int) {
+  claim if whole > 0 and is_nearest(a, part, whole) and is_nearest(b, part, whole) { a == b }
+}
+
 // Two results are taken to agree if no choice's share differs by more than this.
 pub const tolerance: Share = 0.05
 
 // Returns each choice's share of `counts`, which has at least one answer in it.
 pub fn shares_of(counts: [Int]) -> List<Share> {
+  claim result.size == counts.size
+  claim if counts.size > 0 { counts.sum() != 0 }
+  claim if counts.sum() > 0 {
+    every choice, count in counts { is_nearest(result[choice], count, counts.sum()) }
+  }
+
   total = counts.sum()
   counts.map(count => share(count, total) else panic("there's an answer"))
 }
