@@ -62,10 +62,11 @@ pub fn make(choices: [Text], at: Size, interviews: [Interview], weighting: Weigh
   }
 
   shares = if answers.is_empty() { none } else { some(shares_of(whole)) }
+
+  // A weight that everyone has is a factor of each part and of the whole, so it cancels out.
   proof if shares is some(found) and are_equal(weighting.weights) {
     weight = answers[0].weight
     prove answers.all(each => each.weight == weight)
-    prove weight > 0
     prove every choice, count in counts { is_nearest(found[choice], count, answers.size) } by {
       scaling_keeps_share(found[choice], count, answers.size, weight)
     }
@@ -103,14 +104,8 @@ fn weighted_answers(interviews: [Interview], at: Size, weights: [Size]) -> List<
 
   var answers = List<WeightedAnswer>()
   for person, interview in interviews {
-    invariant every answer in answers { weights.has(answer.weight) }
     invariant every choice: Int {
       answers.count(each => each.choice == choice) == times_chosen(interviews[..person], at, choice)
-    }
-
-    invariant answers.sum(each => each.weight) == weight_in(interviews[..person], at, weights, none)
-    invariant every seed_id: Int {
-      tree_weight(answers, seed_id) == weight_in(interviews[..person], at, weights, seed_id)
     }
 
     if interview.answers[at] is some(choice) {

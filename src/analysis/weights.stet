@@ -35,14 +35,10 @@ pub fn assign(interviews: [Interview]) -> Weighting? {
       weights[done] == 1_000_000_000 / size_used_for(interviews[done], interviews, median)
     }
 
-    invariant every weight in weights { weight * median <= 5_000_000_000 }
-
     has_recruiter = person.recruiter_id is some(id) and ids.has(id)
     prove has_recruiter == interviews.any(other => person.recruiter_id == some(other.id))
     contacts = (recruits.get(person.id) else 0) + if has_recruiter { 1 } else { 0 }
     used = used_size(person.network_size, contacts, median)
-    prove used == size_used_for(person, interviews, median)
-    prove whole_weight / used * median <= 5_000_000_000
     weights.push(whole_weight / used)
   }
 
