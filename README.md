@@ -2,7 +2,8 @@
 
 An HTTP service for surveys in which respondents recruit one another with invitation codes. It
 rebuilds the recruitment trees, shows whether the survey has spread beyond the circles of the people
-it started with (its *seeds*), and suggests who should get the remaining codes.
+it started with (its *seeds*), estimates what the whole audience would answer, and suggests who
+should get the remaining codes.
 
 ## Running it
 
@@ -24,10 +25,11 @@ and `PORT` to listen elsewhere. Once it prints `ready`:
       "limits": {"planned_size": 300, "max_tree_percent": 30,
                  "codes_per_respondent": 3, "code_budget": 600},
       "questions": [{"key": "food", "prompt": "What do you sell?", "choices": ["tacos", "curry"]}]}'
-    call /studies/1/seeds '{"answers": {"food": "tacos"}}'
+    call /studies/1/seeds '{"answers": {"food": "tacos"}, "network_size": 20}'
     CODE=$(call /studies/1/respondents/1/codes '{"count": 2}' | cut -d'"' -f4)
     call /studies/1/respondents '{"code": "'$CODE'", "answers": {"food": "curry"}}'
     call /studies/1/spread
+    call /studies/1/questions/food/estimate
     call '/studies/1/code-plan?count=3'
 
 ## Routes
@@ -73,11 +75,46 @@ private.
 
 ## Reading the results
 
-Shares run from 0 to 1, are in the order of the question's choices, and aren't weighted by how many
-people a respondent knows. The homophily `index` is 1 if people only invite their own kind, 0 at
-chance and -1 if they never do. It's null if no recruiter and recruit both answered, or if every
-recruit and recruiter gave the same answer, and it's 0 if no recruit could have matched. A survey
-`has_spread` when it has none of these `concerns`:
+**Publish the estimate's `shares`, with their `margins`, once the survey `has_spread`.** People who
+know more people get invited more often, and only the estimate corrects for that. The other reports,
+the trees' shares and the code plan count people, so they describe the sample and not the audience.
+
+**A margin is a rough guide, which only reflects how much the trees disagree.** It can't show a bias
+that they all share, and a few small trees that happen to agree give a margin of 0.
+
+Shares run from 0 to 1, and are in the order of the question's choices.
+
+### The estimate
+
+The study's *median* is the middle network size given by anyone in the sample, or the lower of the
+two middle ones. People skip the question or understate it, so a person's *used size* is the largest
+of:
+
+- their network size, or the median if they gave none;
+- how many people in the sample they recruited, plus one if their recruiter is in the sample;
+- a fifth of the median, rounded up;
+- 1.
+
+Their *weight* is 1 / used size, rounded down to nine places. It's the same on every question, and
+follows the sample as it is now. An estimate covers those who answered its question. If nobody in the
+sample gave a network size, the reply is 409 `no_network_sizes`.
+
+| Field | Meaning |
+|-|-|
+| `choices`, `counts` | As in the influence report |
+| `median_network_size` | The study's median |
+| `missing_sizes` | How many of those who answered gave no size. The more there are, the less is corrected, so publish this too |
+| `shares` | Each choice's share of the weight, or null if nobody answered |
+| `trees` | For each tree with answers, its `share_of_weight`, the `shares_without` it, and its `shift`, which is the furthest that moves a share. Leaving a tree out changes nobody else's weight |
+| `dominant_seed_id` | The tree whose `share_of_weight`, as shown, is over 0.5. Failing that, the one with the largest `shift` over 0.05, with ties to the earlier seed. Otherwise null |
+| `margins` | For each choice, square each tree's `shares_without` minus `shares`, as shown, and add them up. The margin is twice the square root of that, rounded up to four places, and at most 1. It's null if fewer than two trees have answers |
+
+### The verdict and the plan
+
+The homophily `index` is 1 if people only invite their own kind, 0 at chance and -1 if they never do.
+It's null if no recruiter and recruit both answered, or if every recruit and recruiter gave the same
+answer, and it's 0 if no recruit could have matched. A survey `has_spread` when it has none of these
+`concerns`:
 
 | Concern | Meaning |
 |-|-|
@@ -116,20 +153,27 @@ which reason a refusal gives, and who comes first within a tree are only tested.
 
 **Proved about results,** for any sample:
 - A survey never `has_spread` if one tree gave over half of the answers to any question.
+- Nor does it if any question's estimate shows a tree whose `share_of_weight` is over 0.5. That's
+  also proved from the weights themselves, for a tree with over 50.005% of the weight, which is what
+  it takes to round to more than 0.5.
 - Nor does it if any question's homophily report shows a closed group. `closed_choices` has exactly
   the groups that the report shows to be closed, in order.
 - Nor does it if no pair crosses into or out of a group, with at least 20 pairs inside it and 20
   outside. This one is proved from the pairs themselves, and doesn't trust the report's numbers.
 - It `has_spread` exactly when it has no concerns. `near_seeds` and `oversized_tree` follow the table
-  above. So do the other three, from the gaps, shifts, homophily indexes and pairs in each question's
-  own reports, and one question is enough to raise any of them.
+  above. So do the other three, from the gaps, shifts, shares of weight, homophily indexes and pairs
+  in each question's own reports, and one question is enough to raise any of them.
+- The median, the used sizes and the weights are as described above, and there are weights whenever
+  somebody gave a size. However little someone says they know, they weigh at most 5 / median.
+- When everyone has the same used size, an estimate's `shares` are exactly the influence report's.
 - When an interview's answers are accepted, each is read as the choice that was given, under its own
   question. None is dropped or made up.
 
 Pairing each recruit with their recruiter's answer is only tested. So is working out those gaps,
-shifts and indexes, and the reports' other numbers. So is saving answers, showing them again and
-loading the sample, and that the verdict is given the study's own limit. No proof says that a request
-can't fail or panic.
+shifts and indexes, and the reports' other numbers, including an estimate's margins, and its shares
+when weights differ. So is saving answers and network sizes, showing them again and loading the
+sample without those who were excluded, and that the verdict is given the study's own limit. No proof
+says that a request can't fail or panic.
 
 **Checked by the database on every write,** which isn't a proof:
 - A code admits one respondent, and a recruit is in their recruiter's tree, one generation later.
@@ -146,8 +190,8 @@ can't fail or panic.
 - The reports are compared with a plain version, on drawn surveys of up to 150 people. In some, a few
   trees keep to an answer of their own.
 - Who may see and change what is tried on every route. Two more tests look for any reply that tells
-  an interviewer what someone answered, or tells another study that someone was recruited. They don't
-  look at timing.
+  an interviewer what someone answered or how many they know, or tells another study that someone was
+  recruited. They don't look at timing.
 - Races, crashes and retries, including pairs of writes that compete for a tree's last place.
 - The routes for respondents, codes and reports stay quick on a full study, even if Postgres's
   statistics are stale or it plans badly. test/query_plans.py checks that, and needs `psql`.
