@@ -2,7 +2,11 @@
 
 ## Open questions about the spec
 
-None.
+- **Should a code be replaceable when its holder couldn't be issued one?** The ticket for
+  replacements doesn't say, and its new code would break rule 4 or 5. That happens if the holder has
+  been excluded, or if lower limits or exclusions have left the tree, the holder or the study over a
+  limit. For now those rules win: the replacement gets 409, and the stray code works until a
+  researcher withdraws it. Allowing it would add no open code, but both rules would need an exception.
 
 ## Rules that must always hold
 
@@ -19,6 +23,9 @@ None.
 9. A survey is never said to have spread if one tree's `share_of_weight` is over 0.5 on any question.
 10. When everyone has the same used size, an estimate's `shares` are exactly the influence report's.
 11. An excluded respondent's network size is gone, and counts in no result.
+12. A code and all of its replacements admit one respondent at most, between them.
+13. A replacement happens whole or not at all. So an interviewer can't withdraw a code without
+    replacing it.
 
 ## Other rules
 
@@ -29,6 +36,8 @@ None.
   over its share. Codes don't expire.
 - A withdrawn code frees its place in the allowance, the tree's share and the budget. A used code
   stays spent, even if its respondent is excluded.
+- A replacement withdraws a code and issues one to the same holder. The limits are judged without the
+  old code, so it can be replaced when they're exactly met.
 - A request for several codes gets all of them or none.
 - A code may be typed in either case, with or without its hyphen. O is read as 0, and I and L as 1.
 - A refused interview doesn't use up its code.
@@ -41,8 +50,8 @@ None.
 - A group is one answer. Several answers that only mix with one another don't count as closed.
 - A null homophily index raises no concern, since everyone gives the same answer to a screening
   question. The verdict's thresholds are those in README.md.
-- In a plan, someone who has had a code withdrawn comes last in their tree. Ties go to the earlier
-  seed, and to the newer respondent.
+- In a plan, someone who has had a code withdrawn or replaced comes last in their tree. Ties go to
+  the earlier seed, and to the newer respondent.
 - Each question has one answer from fixed choices, and may be skipped. Neither questions nor
   recorded answers can be edited.
 - A network size is treated as an answer: it can't be edited, and interviewers never see it.
