@@ -52,6 +52,7 @@ and `GET /studies` lists its own. The rest are under `/studies/:study`, for that
 | `GET /codes/:code` | r i | Checks a code |
 | `GET /codes?status=&holder_id=&seed_id=` | r | Lists codes |
 | `DELETE /codes/:code` | r | Withdraws an unused code |
+| `POST /codes/:code/replacement` | r i | Withdraws an unused code and gives its holder a new one, for the body `{}` |
 | `GET /trees`, `/trees/:seed` | r a | Each tree's size, share and room, or one tree's people |
 | `GET /questions/:key/homophily` | r a | How often people invite others like themselves |
 | `GET /questions/:key/generations` | r a | How the result changes with each generation |

@@ -8,7 +8,7 @@ import server/owned
 import server/row
 import server/row_ids
 import server/verbs { Verbs }
-import ./access { Fieldworker, Member, Researcher }
+import ./access { Codes, Fieldworker, Member, Researcher }
 import ./census
 import ./code
 import ./quota { Allowance, Holder, Refusal }
@@ -18,6 +18,7 @@ pub fn add_routes(edit router: http.Router<Text>) {
   router.query("GET /studies/:study/codes", list_codes)
   router.query("GET /studies/:study/codes/:typed", show_code)
   router.change("DELETE /studies/:study/codes/:typed", withdraw_code)
+  router.change("POST /studies/:study/codes/:typed/replacement", replace_code)
 }
 
 pub type Status = open | used | withdrawn
@@ -32,22 +33,26 @@ data Issued is Json { codes: List<Text> }
 
 // No code is ever deleted, so a retry may always be shown the first reply.
 Issued is row_ids.Searchable { skip codes }
+Invitation is row_ids.Searchable { skip code }
+
+fn issue_codes(worker: Fieldworker, edit tx: Tx, id: Int, wanted: Wanted) -> Created<Issued> {
+  invitations = issue(edit tx, worker, id, wanted.count)
+  Created(Issued { codes: invitations.map(invitation => invitation.code) })
+}
 
 // Issues all of the codes that are asked for, or none.
-fn issue_codes(worker: Fieldworker, edit tx: Tx, id: Int, wanted: Wanted) -> Created<Issued> {
-  holder = error.found(census.holder(edit tx, worker.member, id))
+fn issue(edit tx: Tx, worker: Fieldworker, holder_id: Int, count: Allowance) -> List<Invitation> {
+  holder = error.found(census.holder(edit tx, worker.member, holder_id))
   tree = row.required(census.tree(edit tx, worker.member, holder.seed_id))
   standing = census.standing(edit tx, worker.member)
-  if standing.refusal(tree, holder, wanted.count) is some(reason) { fail refused(reason) }
+  if standing.refusal(tree, holder, count) is some(reason) { fail refused(reason) }
 
-  codes = List.filled_by(wanted.count, _ => code.draw())
-  _ = tx.insert_all(
-    worker.codes(),
-    codes.map(code => {
-      Invitation { code, holder_id: holder.id, seed_id: holder.seed_id, status: :open }
-    }),
-  )
-  Created(Issued { codes })
+  invitations = List.filled_by(count, _ => {
+    Invitation { code: code.draw(), holder_id, seed_id: holder.seed_id, status: :open }
+  })
+
+  _ = tx.insert_all(worker.codes(), invitations)
+  invitations
 }
 
 fn refused(reason: Refusal) -> error.Error {
@@ -88,12 +93,23 @@ pub fn redeem(edit tx: Tx, worker: Fieldworker, typed: Str) -> Invitation {
   invitation
 }
 
-// This frees the code's place in its holder's allowance, its tree's share and the study's budget.
 fn withdraw_code(researcher: Researcher, edit tx: Tx, typed: Str) {
-  invitation = find_open(edit tx, researcher.member, typed)
-  tx.must_change(
-    "update {researcher.codes()} set status = 'withdrawn' where code = {invitation.code}"
-  )
+  withdraw(edit tx, researcher.codes(), find_open(edit tx, researcher.member, typed))
+}
+
+// This frees the code's place in its holder's allowance, its tree's share and the study's budget.
+fn withdraw(edit tx: Tx, codes: sql.Writable<Codes>, invitation: Invitation) {
+  tx.must_change("update {codes} set status = 'withdrawn' where code = {invitation.code}")
+}
+
+data EmptyBody is Json {}
+
+// The old code goes first, so that the new one can have its place under each limit. If the new one
+// is still refused, the transaction is rolled back and the old one stays open.
+fn replace_code(worker: Fieldworker, edit tx: Tx, typed: Str, _: EmptyBody) -> Created<Invitation> {
+  stray = find_open(edit tx, worker.member, typed)
+  withdraw(edit tx, worker.codes(), stray)
+  Created(issue(edit tx, worker, stray.holder_id, 1)[0])
 }
 
 data Filter is http.Query { status: Status? = none, holder_id: Int? = none, seed_id: Int? = none }

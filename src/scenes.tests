@@ -115,6 +115,8 @@ pub fn Study.withdraw(self, code: Str) -> Reply {
   @researcher.client.delete("{@path}/codes/{code}")
 }
 
+pub fn Study.replace(self, code: Str) -> Reply { @post("/codes/{code}/replacement", `{}`) }
+
 pub fn Study.exclude(self, id: Int) -> Reply {
   @post("/respondents/{id}/exclusion", `{"reason":"has no truck"}`)
 }
