@@ -55,13 +55,14 @@ fn draw_step(edit rng: Rng, model: Model) -> Step {
     draw_recent(edit rng, model.codes.size)
   }
 
-  match (rng.below(20), code) {
+  match (rng.below(23), code) {
     (0..=5, some(at)) => :admit(at, draw_response(edit rng))
     (6, some(at)) => :admit_with_bad_answer(at)
     (7..=8, some(at)) => :withdraw(at)
     (9, _) => :seed(draw_response(edit rng))
     (10, _) => :exclude(rng.between(1, model.people.size))
     (11, _) => :set_limits(draw_limits(edit rng))
+    (12..=14, some(at)) => :replace(at)
     else => :issue(person, if rng.chance(0.5) { 1 } else { rng.between(2, 3) })
   }
 }
@@ -98,6 +99,7 @@ fn Twin.send(self, step: Step) -> Reply {
     :admit(code, response) => @study.post("/respondents", body_of(response, @codes[code]))
     :admit_with_bad_answer(code) => @study.admit(@codes[code], "soup")
     :withdraw(code) => @study.withdraw(@codes[code])
+    :replace(code) => @study.replace(@codes[code])
     :exclude(id) => @study.exclude(id)
     :set_limits(limits) => @study.change_limits(json.encode(limits))
   }
@@ -108,6 +110,7 @@ fn outcome_of(step: Step, reply: Reply) -> Outcome {
   match step {
     :seed(_) | :admit(_, _) => :placed(json.decode_strict<Place>(reply.body))
     :issue(_, _) => :issued(reply.int_at("codes.size"))
+    :replace(_) => :replaced(reply.int_at("holder_id"))
     else => :done
   }
 }
@@ -120,6 +123,7 @@ fn Twin.play(edit self, step: Step) -> Outcome {
     for at in 0..count { @codes.push(reply.text_at("codes.{at}")) }
   }
 
+  if outcome is :replaced(_) { @codes.push(reply.text_at("code")) }
   outcome
 }
 
@@ -215,6 +219,7 @@ test "a long history agrees with the model too, and meets every refusal" {
   with_server(() => {
     outcomes = play_history(1, 250)
     expect outcomes.any(outcome => outcome is :placed(place) and place.generation >= 3)
+    expect outcomes.any(outcome => outcome is :replaced(_))
     for reason in [
       "excluded",
       "tree_full",
@@ -240,6 +245,8 @@ test "any two writes at once end as they would have one after the other" {
     :issue(2, 1),
     :admit(1, response),
     :withdraw(1),
+    :replace(1),
+    :exclude(1),
     :exclude(2),
     :exclude(3),
     :seed(response),

@@ -19,10 +19,16 @@ pub type Step =
   | admit(code: Int, response: Response)
   | admit_with_bad_answer(code: Int)
   | withdraw(code: Int)
+  | replace(code: Int)
   | exclude(id: Int)
   | set_limits(Limits)
 
-pub type Outcome = done | placed(Place) | issued(Int) | refused(status: Int, code: Text)
+pub type Outcome =
+  | done
+  | placed(Place)
+  | issued(Int)
+  | replaced(holder_id: Int)
+  | refused(status: Int, code: Text)
 
 // Someone who has been excluded has no response.
 pub data Person { id: Int, recruiter_id: Int?, response: Response? }
@@ -46,6 +52,16 @@ pub fn Model.apply(edit self, step: Step) -> Outcome {
     :withdraw(code) => {
       if @if_closed(code) is some(refusal) { return refusal }
       @codes[code].status = :withdrawn
+    }
+    :replace(code) => {
+      if @if_closed(code) is some(refusal) { return refusal }
+
+      // It's one code for another, so it asks for no more than the holder has.
+      holder_id = @codes[code].holder_id
+      if @refusal(holder_id, 0) is some(reason) { return :refused(409, reason) }
+      @codes[code].status = :withdrawn
+      @codes.push(Code { holder_id, status: :open })
+      return :replaced(holder_id)
     }
     :exclude(id) => {
       if @is_excluded(id) { return :refused(409, "excluded") }

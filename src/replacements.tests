@@ -126,6 +126,25 @@ test "a retry gets the same new code" {
   })
 }
 
+test "whatever fails, a replacement is whole or absent, and a retry makes it once" {
+  set_time_limit(5m)
+  with_server(() => {
+    (study, a, b, c) = study_with_codes()
+    rita = study.researcher.client.with_header("idempotency-key", "k")
+    first = simulate(() => replace_as(rita, study, a))
+    after_failure = statuses(study)
+
+    d = new_code(replace_as(rita, study, a))
+    replaced = with_statuses(open: [b, c, d], withdrawn: [a])
+    expect statuses(study) == replaced
+    if first.end is :status(201) {
+      expect new_code(first) == d and after_failure == replaced
+    } else {
+      expect after_failure == replaced or after_failure == with_statuses(open: [a, b, c])
+    }
+  })
+}
+
 test "of two interviewers who replace a code at once, one gets a new code" {
   with_server(() => {
     (study, a, b, c) = study_with_codes()
