@@ -1,6 +1,7 @@
 #!/usr/bin/env python3
 """Builds the largest study that the limits allow, as one long chain, and times each route on it.
 
+Each code is replaced once before it's used.
 Set PROGRAM to the built server, and DATABASE_URL to a database that it may fill.
 """
 import os
@@ -45,6 +46,7 @@ with running() as server:
     for n in range(1, CODES + 1):
         send = timed if n % 2_500 == 0 else untimed
         code = send("POST", f"/respondents/{last}/codes", {"count": 1})["codes"][0]
+        code = send("POST", f"/codes/{code}/replacement", {})["code"]
         last = send("POST", "/respondents", {"code": code, **interview()})["id"]
 
     assert timed("GET", "/code-plan")["codes_left"] == 0

@@ -50,7 +50,8 @@ def call_each_route(token, study):
     seed = must(token, "POST", study + "/seeds", {"answers": {"food": "tacos"}})["id"]
     used, lost = must(token, "POST", f"{study}/respondents/{seed}/codes", {"count": 2})["codes"]
     recruit = must(token, "POST", study + "/respondents", {"code": used, "answers": {}})["id"]
-    must(token, "DELETE", f"{study}/codes/{lost}")
+    replacement = must(token, "POST", f"{study}/codes/{lost}/replacement", {})["code"]
+    must(token, "DELETE", f"{study}/codes/{replacement}")
     must(token, "POST", f"{study}/respondents/{recruit}/exclusion", {"reason": "has no truck"})
 
     for path in [

@@ -20,6 +20,14 @@ def race(requests):
     return [reply for status, reply in replies if status == 201]
 
 
+def interview(code):
+    return "/respondents", {"code": code, "answers": {"food": rng.choice(FOODS)}}
+
+
+def replacement(code):
+    return f"/codes/{code}/replacement", {}
+
+
 with running(PORT), running(PORT + 1):
     token, study = new_study(
         QUESTIONS, planned_size=300, max_tree_percent=20, codes_per_respondent=2, code_budget=1000
@@ -31,9 +39,7 @@ with running(PORT), running(PORT + 1):
         issued += race((f"/respondents/{person['id']}/codes", {"count": 1}) for person in wave)
         codes = [code for reply in issued for code in reply["codes"]]
         assert len(codes) <= 2 * len(wave)
-        wave = race(
-            ("/respondents", {"code": code, "answers": {"food": rng.choice(FOODS)}}) for code in codes
-        )
+        wave = race(interview(code) for code in codes)
         assert len(wave) == len(codes), "each code admits one respondent"
         everyone += wave
 
@@ -47,3 +53,29 @@ with running():
     assert must(token, "GET", study + "/code-plan")["grants"] == []
     assert must(token, "GET", study + "/questions/food/homophily")["overall"]["pairs"] == 295
     assert must(token, "GET", study + "/spread")["sample_size"] == 300
+
+# In a second study, every code so far is used and replaced at once, until none is open.
+with running(PORT), running(PORT + 1):
+    token, study = new_study(
+        QUESTIONS, planned_size=300, max_tree_percent=20, codes_per_respondent=10, code_budget=50
+    )
+    holder_of = {}
+    for _ in range(5):
+        seed = must(token, "POST", study + "/seeds", {"answers": {}})["id"]
+        for code in must(token, "POST", f"{study}/respondents/{seed}/codes", {"count": 10})["codes"]:
+            holder_of[code] = seed
+
+    recruits, open_codes = [], len(holder_of)
+    while open_codes:
+        won = race(
+            send(code) for code in holder_of for send in rng.sample([interview, replacement], 2)
+        )
+        assert len(won) == open_codes, "each open code is either used or replaced, once"
+        recruits += [reply for reply in won if "id" in reply]
+        new_codes = {reply["code"]: reply["holder_id"] for reply in won if "code" in reply}
+        holder_of.update(new_codes)
+        open_codes = len(new_codes)
+
+    assert len(holder_of) > 50, "some codes were replaced"
+    assert Counter(person["recruiter_id"] for person in recruits) == {seed: 10 for seed in range(1, 6)}
+    assert must(token, "GET", study + "/codes?status=open")["items"] == []
