@@ -2,7 +2,7 @@
 import error
 import json { Json }
 import sql { Row }
-import server/db { Page, Tx }
+import server/db { Db, Page, Tx }
 import server/http { Created }
 import server/owned
 import server/row
@@ -42,6 +42,8 @@ fn issue_codes(worker: Fieldworker, edit tx: Tx, id: Int, wanted: Wanted) -> Cre
 
 // Issues all of the codes that are asked for, or none.
 fn issue(edit tx: Tx, worker: Fieldworker, holder_id: Int, count: Allowance) -> List<Invitation> {
+  claim if succeeds { result.size == count }
+
   holder = error.found(census.holder(edit tx, worker.member, holder_id))
   tree = row.required(census.tree(edit tx, worker.member, holder.seed_id))
   standing = census.standing(edit tx, worker.member)
@@ -107,6 +109,21 @@ data EmptyBody is Json {}
 // The old code goes first, so that the new one can have its place under each limit. If the new one
 // is still refused, the transaction is rolled back and the old one stays open.
 fn replace_code(worker: Fieldworker, edit tx: Tx, typed: Str, _: EmptyBody) -> Created<Invitation> {
+  // It withdraws only the open code that was typed, and asks for one code in its place.
+  claim before withdraw(_, _, gone) {
+    last find_open(typed: typed) returned found and found == gone
+  }
+
+  claim before issue(_, _, holder_id, count) {
+    count == 1 and any withdraw(_, _, gone) returned _ { gone.holder_id == holder_id }
+  }
+
+  claim withdraw.calls.size <= 1 and issue.calls.size <= 1
+  claim never uses Db.write except [withdraw, issue]
+
+  // It can't succeed, and so be committed, with just the withdrawal.
+  claim if succeeds { issue returned _ }
+
   stray = find_open(edit tx, worker.member, typed)
   withdraw(edit tx, worker.codes(), stray)
   Created(issue(edit tx, worker, stray.holder_id, 1)[0])
