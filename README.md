@@ -64,6 +64,13 @@ and `GET /studies` lists its own. The rest are under `/studies/:study`, for that
 `network_size` is how many of the audience the person knows, a whole number from 0 to 10,000. It may
 be null or left out.
 
+Replace a code that has been lost or has reached strangers. The reply is 201 with the new code, as
+`GET /codes/:code` shows it. It's one code for another, so it takes no more of the holder's allowance,
+the tree's share or the budget. But it's refused if the holder has been excluded (409 `excluded`), or
+if one of those limits is already exceeded, as it can be after it's lowered (409 `tree_full`,
+`allowance_spent` or `budget_spent`). **The old code then still works, so ask a researcher to withdraw
+it.**
+
 A list with `items` comes 100 at a time, so pass its `next` as `?after=`. An error is `{"error": …}`,
 often with a `code` such as `code_used` or `tree_full`.
 
@@ -152,6 +159,12 @@ that tree to the latest generation. No report can notice a group that nobody has
 These proofs stop at the counts. The SQL that supplies them, the routes that act on the answers,
 which reason a refusal gives, and who comes first within a tree are only tested.
 
+**Proved about a replacement,** as an order of steps: it finds the open code that was typed, withdraws
+it, and only then asks for one new code, once, for the same holder. It can't succeed unless that code
+was issued. What each step does is only tested. So is rolling back a replacement that fails, and
+taking turns with other writes. The rules that a replacement is whole or absent, and that a code and
+its replacements admit one respondent between them, rest on those tests too.
+
 **Proved about results,** for any sample:
 - A survey never `has_spread` if one tree gave over half of the answers to any question.
 - Nor does it if any question's estimate shows a tree whose `share_of_weight` is over 0.5. That's
@@ -186,14 +199,15 @@ says that a request can't fail or panic.
 - A study has a researcher.
 
 **Only tested:**
-- Drawn histories of issuing, using, withdrawing, excluding and changing limits are played on the
-  server and on a plain model. Each refusal, the trees, the plan and the reports have to agree.
+- Drawn histories of issuing, using, withdrawing, replacing, excluding and changing limits are played
+  on the server and on a plain model. Each refusal, the trees, the plan and the reports have to agree.
 - The reports are compared with a plain version, on drawn surveys of up to 150 people. In some, a few
   trees keep to an answer of their own.
 - Who may see and change what is tried on every route. Two more tests look for any reply that tells
   an interviewer what someone answered or how many they know, or tells another study that someone was
   recruited. They don't look at timing.
-- Races, crashes and retries, including pairs of writes that compete for a tree's last place.
+- Races, crashes and retries, including pairs of writes that compete for a tree's last place, and
+  codes that are used and replaced at once through two copies of the server.
 - The routes for respondents, codes and reports stay quick on a full study, even if Postgres's
   statistics are stale or it plans badly. test/query_plans.py checks that, and needs `psql`.
 - slow/largest_study.py builds a study of the largest size, 21,000 people with 50 answers each. A
