@@ -147,55 +147,55 @@ that tree to the latest generation. No report can notice a group that nobody has
 
 ## What's proved, and what's tested
 
+The proofs cover decisions and calculations. **The SQL that loads and saves their data is only
+tested, and so are the routes that pass it to them and act on their answers.** That includes counting
+people and codes, leaving out those who were excluded, and using the study's own limits. No proof says
+that a request can't fail or panic.
+
 **Proved about codes,** for any counts of respondents and codes:
-- The decision to issue codes refuses a tree whose people and unused codes would come to more than
-  its permitted share, which is of the planned size until the sample passes that. It also refuses an
-  excluded respondent, and anything beyond a respondent's allowance or the study's budget. It
-  refuses nothing else.
-- The sharing out of codes for a plan stays within all of those limits. It holds a code back only if
-  no tree could take it. Counting unused codes, a tree that it gives codes to ends up at most one
-  larger than any tree that could have taken more.
+- New codes are refused if they would take a tree's people and unused codes past its permitted share,
+  which is of the planned size until the sample passes that.
+- They're also refused for an excluded respondent, or beyond a respondent's allowance or the study's
+  budget. The limits refuse nothing else. Which reason a refusal gives is only tested.
+- A plan stays within all of those limits, and holds a code back only if no tree could take it.
+- A plan shares codes evenly. Counting unused codes, a tree that gets any ends up at most one larger
+  than any tree that could have taken more. Who comes first within a tree is only tested.
 
-These proofs stop at the counts. The SQL that supplies them, the routes that act on the answers,
-which reason a refusal gives, and who comes first within a tree are only tested.
-
-**Proved about a replacement,** as an order of steps: it finds the open code that was typed, withdraws
-it, and only then asks for one new code, once, for the same holder. It can't succeed unless that code
-was issued. What each step does is only tested. So is rolling back a replacement that fails, and
-taking turns with other writes. The rules that a replacement is whole or absent, and that a code and
-its replacements admit one respondent between them, rest on those tests too.
+**Of a replacement, only the order of its steps is proved.** It looks up the code that was typed,
+withdraws it, and then asks once for one new code for the same holder. If that's refused, it fails.
+The rest is only tested:
+- A used or withdrawn code can't be replaced, and the reply has the new code.
+- A replacement happens whole or not at all.
+- A code and its replacements admit one respondent at most, between them.
 
 **Proved about results,** for any sample:
-- A survey never `has_spread` if one tree gave over half of the answers to any question.
-- Nor does it if any question's estimate shows a tree whose `share_of_weight` is over 0.5. That's
-  also proved from the weights themselves, for a tree with over 50.005% of the weight, which is what
-  it takes to round to more than 0.5.
-- Nor does it if any question's homophily report shows a closed group. `closed_choices` has exactly
-  the groups that the report shows to be closed, in order.
-- Nor does it if no pair crosses into or out of a group, with at least 20 pairs inside it and 20
-  outside. This one is proved from the pairs themselves, and doesn't trust the report's numbers.
-- It `has_spread` exactly when it has no concerns. `near_seeds` and `oversized_tree` follow the table
-  above. So do the other three, from the gaps, shifts, shares of weight, homophily indexes and pairs
-  in each question's own reports, and one question is enough to raise any of them.
+- A survey `has_spread` exactly when it has no concerns, and each concern is raised as the table above
+  says. For `unsettled`, `dominated` and `closed_groups`, that's going by the numbers in each
+  question's reports, and one question is enough.
+- `closed_choices` has exactly the groups that the homophily report shows to be closed, in order.
+- A survey never `has_spread` if, on any question:
+  - one tree gave over half of the answers;
+  - the estimate shows a tree whose `share_of_weight` is over 0.5;
+  - one tree has over 50.005% of the weight, whatever the estimate shows;
+  - the homophily report shows a closed group;
+  - no invitation crosses into or out of a group, whatever the report shows. That takes at least 20
+    pairs inside the group and 20 outside, where a *pair* is a recruiter and recruit who both answered.
 - The median, the used sizes and the weights are as described above, and there are weights whenever
-  somebody gave a size. However little someone says they know, they weigh at most 5 / median.
+  somebody gave a size. However few people someone says they know, they weigh at most 5 / median.
 - When everyone has the same used size, an estimate's `shares` are exactly the influence report's.
 - When an interview's answers are accepted, each is read as the choice that was given, under its own
   question. None is dropped or made up.
 
-Pairing each recruit with their recruiter's answer is only tested. So is working out those gaps,
-shifts and indexes, and the reports' other numbers, including an estimate's margins, and its shares
-when weights differ. So is saving answers and network sizes, showing them again and loading the
-sample without those who were excluded, and that the verdict is given the study's own limit. No proof
-says that a request can't fail or panic.
+The rest of each report is only tested. That includes **which seed is named as dominant, an
+estimate's margins, and its shares when weights differ.** It also includes pairing recruits with their
+recruiters, and working out the gaps, shifts and indexes that the concerns go by.
 
 **Checked by the database on every write,** which isn't a proof:
 - A code admits one respondent, and a recruit is in their recruiter's tree, one generation later.
-- An excluded response has no answers and no network size, and neither can be edited. Nobody's
-  study or ancestry ever changes, and no respondent is deleted. A question is never edited or
-  deleted.
+- Answers and network sizes can't be edited, and an excluded response has neither. Nobody's study or
+  ancestry ever changes, and no respondent is deleted. A question is never edited or deleted.
 - A new code is within the tree's share, the allowance and the budget, and its holder hasn't been
-  excluded. A code closes once, stays with its holder, and is never deleted.
+  excluded. A code stays with its holder and is never deleted. Once it's used or withdrawn, it stays so.
 - A study has a researcher.
 
 **Only tested:**
