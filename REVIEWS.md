@@ -52,3 +52,45 @@ Only the first is listed as open in NOTES.md, so you may have settled the others
    The retry still shows D as `open`. Should it show the code as it is now?
 9. **An interviewer can use up a study's seeds for good.** After 1,000, excluding one frees no place,
    and even a researcher gets 409 `too_many_seeds`. Should excluded seeds count?
+
+## 2027-01-09, at a60e66f
+
+**No bug found.** This looked where the review above didn't, on the built server with Postgres 15:
+
+- An upgrade from the build at d750ffe, with 133 people recorded. Records, trees, the plan, the
+  unweighted reports and a keyed retry were unchanged, and all 52 open codes could be replaced. A dump
+  and restore then changed nothing, and the database still refused to reopen a code.
+- 30 drawn studies of an audience with a known answer: half sell tacos, and know four times as many
+  people. Tacos averaged 0.80 of the samples and 0.49 of the estimates, and 28 margins covered 0.5.
+- slow/largest_study.py, which passed within README.md's times. On that study, 40 calls at once to
+  each report all succeeded, the slowest in 17 s, and another study's write waited 1.5 s at most.
+- 1,020 seeds from 16 callers, of which exactly 1,000 got in, and then a plan for 10,000 codes, which
+  was carried out with no refusal.
+- Two copies started together on an empty database whose default is serializable or repeatable read,
+  racing for a tree's last places and changing different limits at once. Also 2,189 readings of
+  `/trees` during writes, whose totals all agreed.
+- An upload that stalls, is cut off, or ends after its sender has left the team. None saved anything,
+  and the study wasn't held up meanwhile.
+- Malformed patches, odd exclusion reasons, pasted codes, another list's `after`, pages of one item,
+  a team of 200, and README.md's example as it's written.
+- In a scene with a simulated clock, the hash kept for retries was there at 23 hours and gone at 25,
+  with or without a restart.
+
+### For the owner to decide
+
+No rule forbids these, and I saw each one. They're numbered on from the list above.
+
+10. **The plan favours the tree that gave false responses.** With four chains of 10, a plan for four
+    codes gives one to each. Exclude the first eight people in one chain, and it gives all four to the
+    two who came through them, since that tree is now the smallest. The plan shows no sign of the
+    exclusions. Should such a tree come last?
+11. **Exclusions alone can turn a closed survey into one that has spread.** Twenty chains of 12 each
+    repeat their seed's answer, half tacos and half curry, so `closed_groups` is raised. Exclude every
+    second person, and no pairs are left, so `has_spread` is true with the same result. This is another
+    way into 3. Should too few pairs raise a concern?
+12. **A copy of the database lets erased answers be guessed after the day is over.** I copied the
+    retry hash of an excluded interview, whose key was `interview-1`, into another installation and
+    reset its expiry. Of 153 guesses at its one answer and its network size, only the right one
+    got 201. README.md only warns of this "during that day". Should it mention backups?
+13. **`/healthz` says `ok` while the database is down** and `GET /studies` gets 503. README.md doesn't
+    list that route. Should it fail then, so that a monitor notices?
