@@ -4,21 +4,13 @@ import keys
 import tasks
 import server/scenarios { Reply, TestClient }
 import ./codes { Invitation, Status }
-import ./quota { Limits }
-import ./scenes { Study, new_study, with_server }
+import ./scenes { Study, new_study, typical, with_server }
 
 with scenarios, Keys, keys.KeyChecks = scenes.test_keys()
 
-const limits = Limits {
-  planned_size: 300,
-  max_tree_percent: 30,
-  codes_per_respondent: 3,
-  code_budget: 600,
-}
-
 // Returns a new study, and the three codes that seed 1 holds.
 fn study_with_codes() -> (Study, Text, Text, Text) {
-  study = new_study(limits)
+  study = new_study(typical)
   issued = study.issue(study.seed(), 3)
   (study, issued.text_at("codes.0"), issued.text_at("codes.1"), issued.text_at("codes.2"))
 }
@@ -96,7 +88,7 @@ test "only a study's fieldworkers replace its codes, and an interviewer can't ju
     expect replace_as(scenes.add_account("sam").client, study, a).status() == 404
 
     rita = study.researcher.client
-    other_id = rita.post("/studies", scenes.study_json("Another", limits)).int_at("id")
+    other_id = rita.post("/studies", scenes.study_json("Another", typical)).int_at("id")
     other = Study { ..copy study, id: other_id, path: "/studies/{other_id}" }
     foreign = other.code_for(other.seed())
     for unknown in [other.replace(a), study.replace(foreign), study.replace("nonsense")] {

@@ -2,7 +2,7 @@ import keys
 import server/scenarios
 import ./questionnaire { Question }
 import ./quota { Limits }
-import ./scenes { Study, new_study, roomy, with_server }
+import ./scenes { Study, new_study, roomy, study_of_chains, with_server }
 
 with scenarios, Keys, keys.KeyChecks = scenes.test_keys()
 
@@ -98,28 +98,10 @@ test "a tree is oversized by the study's own limit, as it stands now" {
 
 // ## Closed groups
 
-table food(initial: Char) -> Str {
-  'T'  => "tacos"
-  'C'  => "curry"
-  else => "pizza"
-}
-
-// Records so many copies of each chain. "TTC" is a seed who sells tacos, their recruit who does
-// too, and that person's recruit, who sells curry.
 fn study_of(chains: [(Int, Str)]) -> Study {
-  study = new_study(
-    Limits { planned_size: 300, max_tree_percent: 30, codes_per_respondent: 3, code_budget: 600 },
-    questions: [Question { key: "food", prompt: "Food?", choices: ["tacos", "curry", "pizza"] }],
-  )
-
-  for (copies, chain) in chains {
-    for _ in 0..copies {
-      var last = study.seed(food(Char(chain[0])))
-      for initial in chain[1..].chars { last = study.recruit(last, food(initial)) }
-    }
-  }
-
-  study
+  study_of_chains(chains, [
+    Question { key: "food", prompt: "Food?", choices: ["tacos", "curry", "pizza"] },
+  ])
 }
 
 fn expect_verdict(study: Study, closed_choices: Str, concerns: Str) {

@@ -41,8 +41,22 @@ pub const roomy = Limits {
   code_budget: 100,
 }
 
+// The limits in README.md's example.
+pub const typical = Limits {
+  planned_size: 300,
+  max_tree_percent: 30,
+  codes_per_respondent: 3,
+  code_budget: 600,
+}
+
+pub const food_question = Question {
+  key: "food",
+  prompt: "What do you sell?",
+  choices: ["tacos", "curry"],
+}
+
 pub const truck_questions: List<Question> = [
-  Question { key: "food", prompt: "What do you sell?", choices: ["tacos", "curry"] },
+  food_question,
   Question { key: "permit", prompt: "Do you have a permit?", choices: ["yes", "no"] },
 ]
 
@@ -109,6 +123,38 @@ pub fn Study.admit(self, code: Str, food: Str = "tacos") -> Reply {
 // Has `recruiter` bring someone in, and returns their id.
 pub fn Study.recruit(self, recruiter: Int, food: Str = "tacos") -> Int {
   @admit(@code_for(recruiter), food).int_at("id")
+}
+
+fn answers_for(initial: u8) -> Map<Text, Text> {
+  match initial {
+    'T' => sells("tacos")
+    'C' => sells("curry")
+    'P' => sells("pizza")
+    '-' => Map()
+    else => panic("that's no food's initial")
+  }
+}
+
+// Records so many copies of each chain. "TC-" is a seed who sells tacos, their recruit who sells
+// curry, and that person's recruit, who skips the question.
+pub fn study_of_chains(chains: [(Int, Str)], questions: [Question] = [food_question]) -> Study {
+  study = new_study(typical, questions: questions)
+  for (copies, chain) in chains {
+    for _ in 0..copies {
+      var last: Int? = none
+      for initial in chain.bytes {
+        body = json.object().put("answers", answers_for(initial))
+        reply = match last {
+          none => study.post("/seeds", body.finish())
+          some(id) => study.post("/respondents", body.put("code", study.code_for(id)).finish())
+        }
+
+        last = reply.int_at("id")
+      }
+    }
+  }
+
+  study
 }
 
 pub fn Study.withdraw(self, code: Str) -> Reply {
