@@ -177,3 +177,20 @@ test "a survey in which everyone gives the same answer can still have spread" {
     expect_verdict(study, "[]", "[]")
   })
 }
+
+// ## Too few pairs
+
+test "closed chains haven't spread when every second person is excluded, or skips the question" {
+  set_time_limit(2m)
+  with_server(() => {
+    excluded = study_of_chains([(10, "T".repeat(12)), (10, "C".repeat(12))])
+    expect_verdict(excluded, `["tacos","curry"]`, `["closed_groups"]`)
+    for id in 2..=240 by 2 { expect excluded.exclude(id).status() == 204 }
+
+    skipped = study_of_chains([(10, "T-".repeat(6)), (10, "C-".repeat(6))])
+    for study in [excluded, skipped] {
+      expect study.get("/spread").json_at("has_spread") == "false"
+      expect study.get("/spread").json_at("questions.0.homophily") == "null"
+    }
+  })
+}
