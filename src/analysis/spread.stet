@@ -50,6 +50,8 @@ pub data Spread {
 pub Spread is Json { writes_null = true }
 
 pub fn judge(questions: [Question], interviews: [Interview], max_tree_percent: Percent) -> Spread {
+  require not questions.is_empty()  // Every study has one.
+
   // Each question is judged by its own answers.
   claim result.questions.size == questions.size
   claim every at in 0..questions.size {
@@ -74,6 +76,17 @@ pub fn judge(questions: [Question], interviews: [Interview], max_tree_percent: P
   claim result.concerns.has(:closed_groups)
     == result.questions.any(each => (each.homophily else 0) > 0.7 or each.closed_choices.size > 0)
   claim result.has_spread == result.concerns.is_empty()
+
+  // Finding nothing wrong isn't enough. It takes answers, and pairs that could show a closed group.
+  claim if result.has_spread {
+    any at in 0..questions.size { answers_to(interviews, at) > 0 }
+  }
+
+  claim every at in 0..questions.size {
+    if result.has_spread and answers_to(interviews, at) > 0 {
+      pairs_in(sample.observe(interviews, at)) >= 20
+    }
+  }
 
   // A result that mostly came from one starting person is never passed off as having spread.
   claim every at in 0..questions.size {
@@ -242,6 +255,10 @@ spec fn is_cut_off(observations: [Observation], choice: Int) -> Bool {
     and pairs_into(observations, choice) == inside
     and inside >= 20
     and pairs_in(observations) - inside >= 20
+}
+
+spec fn answers_to(interviews: [Interview], at: Size) -> Int {
+  interviews.count(each => each.has_answered(at))
 }
 
 spec fn gave_most_answers(interviews: [Interview], seed_id: Int, at: Size) -> Bool {
