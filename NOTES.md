@@ -26,6 +26,8 @@
 12. A code and all of its replacements admit one respondent at most, between them.
 13. A replacement happens whole or not at all. So an interviewer can't withdraw a code without
     replacing it.
+14. A survey is never said to have spread unless some question was answered, and every answered
+    question has at least 20 pairs.
 
 ## Other rules
 

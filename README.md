@@ -131,6 +131,12 @@ answer, and it's 0 if no recruit could have matched. A survey `has_spread` when 
 | `unsettled` | A question has no generation from which its cumulative shares stay within 0.05 of the whole sample's, with a quarter of its answers coming later |
 | `dominated` | One tree gave over half of a question's answers, or leaving it out moves a share by over 0.05. Or the question's estimate has a dominant seed, which is its `weighted_dominant_seed_id` |
 | `closed_groups` | A question has a closed group, or its `overall` homophily index is over 0.7. A null index doesn't count |
+| `few_pairs` | A question has fewer than 20 pairs. The other concerns are still raised, however few there are |
+
+A *pair* is a recruiter and their recruit who are both in the sample, and both answered the question.
+Each of the verdict's `questions` gives its `pairs`, as its homophily report counts them `overall`,
+and how many people in the sample `answered` it. **20 pairs are a minimum, and don't prove that groups
+mix.**
 
 A *group* is the recruiters who gave one answer to a question. It's *closed* if its own `index`, as
 the homophily report shows it, is over 0.7, and chance alone would have brought it at least 10
@@ -170,8 +176,10 @@ The rest is only tested:
 
 **Proved about results,** for any sample:
 - A survey `has_spread` exactly when it has no concerns, and each concern is raised as the table above
-  says. For `unsettled`, `dominated` and `closed_groups`, that's going by the numbers in each
-  question's reports, and one question is enough.
+  says. For `unsettled`, `dominated`, `closed_groups` and `few_pairs`, that's going by the numbers in
+  each question's reports, and one question is enough.
+- A survey never `has_spread` unless some question was answered, and every answered question has at
+  least 20 pairs.
 - `closed_choices` has exactly the groups that the homophily report shows to be closed, in order.
 - A survey never `has_spread` if, on any question:
   - one tree gave over half of the answers;
@@ -179,7 +187,7 @@ The rest is only tested:
   - one tree has over 50.005% of the weight, whatever the estimate shows;
   - the homophily report shows a closed group;
   - no invitation crosses into or out of a group, whatever the report shows. That takes at least 20
-    pairs inside the group and 20 outside, where a *pair* is a recruiter and recruit who both answered.
+    pairs inside the group and 20 outside.
 - The median, the used sizes and the weights are as described above, and there are weights whenever
   somebody gave a size. However few people someone says they know, they weigh at most 5 / median.
 - When everyone has the same used size, an estimate's `shares` are exactly the influence report's.

@@ -67,16 +67,21 @@ test "a survey has spread once its chains are long, and its trees agree" {
 
     for _ in 0..2 {
       var last = study.post("/seeds", `{"answers":{"food":"tacos","permit":"yes"}}`).int_at("id")
-      for _ in 0..5 {
+      for _ in 0..11 {
         body = `{"code":"CODE","answers":{"food":"tacos","permit":"yes"}}`
         last = study.post("/respondents", body.replace("CODE", study.code_for(last))).int_at("id")
       }
     }
 
     expect study.get("/spread").json_at("has_spread") == "true"
-    _ = study.exclude(12)
+    _ = study.exclude(24)
+    expect study.get("/spread").json_at("concerns") == `["dominated"]`
+
+    // This leaves six people in the first chain, and five in the second.
+    for id in 7..=12 { _ = study.exclude(id) }
+    for id in 18..=23 { _ = study.exclude(id) }
     found = study.get("/spread")
-    expect found.json_at("concerns") == `["near_seeds","dominated"]`
+    expect found.json_at("concerns") == `["near_seeds","dominated","few_pairs"]`
     expect found.int_at("questions.1.dominant_seed_id") == 1
   })
 }
@@ -166,7 +171,8 @@ test "closed choices come in the question's order, and raise one concern" {
 test "the overall index raises the concern, even if each group is too small to be closed" {
   with_server(() => {
     study = study_of([(1, "TTT"), (1, "CCC")])
-    expect_verdict(study, "[]", `["near_seeds","oversized_tree","dominated","closed_groups"]`)
+    concerns = `["near_seeds","oversized_tree","dominated","closed_groups","few_pairs"]`
+    expect_verdict(study, "[]", concerns)
   })
 }
 
@@ -180,17 +186,36 @@ test "a survey in which everyone gives the same answer can still have spread" {
 
 // ## Too few pairs
 
+fn answered_and_pairs(study: Study, at: Int = 0) -> (Int, Int) {
+  found = study.get("/spread")
+  (found.int_at("questions.{at}.answered"), found.int_at("questions.{at}.pairs"))
+}
+
 test "closed chains haven't spread when every second person is excluded, or skips the question" {
   set_time_limit(2m)
   with_server(() => {
     excluded = study_of_chains([(10, "T".repeat(12)), (10, "C".repeat(12))])
     expect_verdict(excluded, `["tacos","curry"]`, `["closed_groups"]`)
+    expect answered_and_pairs(excluded) == (240, 220)
     for id in 2..=240 by 2 { expect excluded.exclude(id).status() == 204 }
 
     skipped = study_of_chains([(10, "T-".repeat(6)), (10, "C-".repeat(6))])
     for study in [excluded, skipped] {
-      expect study.get("/spread").json_at("has_spread") == "false"
+      expect_verdict(study, "[]", `["few_pairs"]`)
+      expect answered_and_pairs(study) == (120, 0)
       expect study.get("/spread").json_at("questions.0.homophily") == "null"
     }
+  })
+}
+
+test "20 pairs are enough, and 19 are too few" {
+  with_server(() => {
+    enough = study_of_chains([(2, "TCTCTC"), (2, "CTCTCT")])
+    expect answered_and_pairs(enough) == (24, 20)
+    expect_verdict(enough, "[]", "[]")
+
+    too_few = study_of_chains([(2, "TCTCTC"), (1, "CTCTCT"), (1, "CTCTC-")])
+    expect answered_and_pairs(too_few) == (23, 19)
+    expect_verdict(too_few, "[]", `["few_pairs"]`)
   })
 }

@@ -254,6 +254,8 @@ pub fn verdict(questions: [Question], sample: [Interview], max_tree_percent: Int
     answers = poll(questions, at, sample)
     finding = Finding {
       key: question.key,
+      answered: answers.people.size,
+      pairs: answers.pairs().size,
       settled_at: answers.trend().settled_at,
       dominant_seed_id: answers.influence().dominant_seed_id,
       weighted_dominant_seed_id: answers.estimate(sample)?.dominant_seed_id,
@@ -266,6 +268,7 @@ pub fn verdict(questions: [Question], sample: [Interview], max_tree_percent: Int
     if finding.weighted_dominant_seed_id is not none { concerns.add(:dominated) }
     if (finding.homophily else 0) > 0.7 { concerns.add(:closed_groups) }
     if finding.closed_choices.size > 0 { concerns.add(:closed_groups) }
+    if finding.pairs < 20 { concerns.add(:few_pairs) }
     findings.push(finding)
   }
 

@@ -20,15 +20,21 @@ const max_homophily: Share = 0.7
 // answer. So a handful of pairs, or one rare answer, can't hold a survey back.
 const min_crossings_by_chance = 10
 
+// With fewer pairs than this, a question says too little about whether its groups mix.
+const min_pairs = 20
+
 pub type Concern =
   | near_seeds      // Under half of the sample is outside the seeds' circles.
   | oversized_tree  // A tree has more than its permitted share of the sample so far.
   | unsettled       // A result is still moving from one generation to the next.
   | dominated       // A result depends on one seed, by count or by weight.
   | closed_groups   // People, or one group of them, mostly invite those who answer as they do.
+  | few_pairs       // Too few recruiters and recruits both answered to show whether groups mix.
 
 pub data Finding {
   key: Text,
+  answered: Int,
+  pairs: Int,
   settled_at: Int?,
   dominant_seed_id: Int?,
   weighted_dominant_seed_id: Int?,  // The estimate's, or none if there are no network sizes.
@@ -75,6 +81,7 @@ pub fn judge(questions: [Question], interviews: [Interview], max_tree_percent: P
   )
   claim result.concerns.has(:closed_groups)
     == result.questions.any(each => (each.homophily else 0) > 0.7 or each.closed_choices.size > 0)
+  claim result.concerns.has(:few_pairs) == result.questions.any(each => each.pairs < 20)
   claim result.has_spread == result.concerns.is_empty()
 
   // Finding nothing wrong isn't enough. It takes answers, and pairs that could show a closed group.
@@ -144,6 +151,7 @@ pub fn judge(questions: [Question], interviews: [Interview], max_tree_percent: P
     )
     :closed_groups =>
       findings.any(finding => is_high(finding.homophily) or not finding.closed_choices.is_empty())
+    :few_pairs => findings.any(finding => finding.pairs < min_pairs)
   })
 
   Spread {
@@ -202,6 +210,8 @@ fn examine(
 
   Finding {
     key: question.key,
+    answered: observations.size,
+    pairs: mixing.overall.pairs,
     settled_at: generations.track(choices, observations).settled_at,
     dominant_seed_id: influence.weigh(choices, observations).dominant_seed_id,
     weighted_dominant_seed_id: if weighting is some(found) {
@@ -270,6 +280,8 @@ spec fn gave_most_answers(interviews: [Interview], seed_id: Int, at: Size) -> Bo
 spec fn is_about(finding: Finding, question: Question, at: Size, interviews: [Interview]) -> Bool {
   (choices, observations) = (question.labels(), sample.observe(interviews, at))
   finding.key == question.key
+    and finding.answered == answers_to(interviews, at)
+    and finding.pairs == homophily.measure(choices, observations).overall.pairs
     and finding.settled_at == generations.track(choices, observations).settled_at
     and finding.dominant_seed_id == influence.weigh(choices, observations).dominant_seed_id
     and finding.weighted_dominant_seed_id == match weights.assign(interviews) {

@@ -25,23 +25,30 @@ fn judged(chains_by_question: [List<Str>], max_tree_percent: Percent = 50) -> Sp
   found
 }
 
+fn copies(count: Size, chains: List<Str>) -> List<Str> {
+  List.filled_by(count * chains.size, at => chains[at % chains.size])
+}
+
 fn concerns(chains: List<Str>, max_tree_percent: Percent = 50) -> List<Concern> {
   judged([chains], max_tree_percent).concerns
 }
 
 test "long, mixed chains of equal size have spread" {
-  expect concerns(["ttcctc", "ccttct"]).is_empty()
+  expect concerns(copies(2, ["ttcctc", "ccttct"])).is_empty()
 }
 
 test "each concern can hold a survey back by itself" {
-  expect concerns(["ttcc", "cctt"]) == [:near_seeds]
-  expect concerns(["ttcctc", "ccttct"], max_tree_percent: 49) == [:oversized_tree]
-  expect concerns(["tttccc", "tttccc"]) == [:unsettled]
-  expect concerns(["ttcttt", "cctccc"]) == [:dominated]
+  expect concerns(copies(4, ["ttcc", "cctt"])) == [:near_seeds]
+  expect concerns(copies(2, ["ttcctc", "ccttct"]), max_tree_percent: 24) == [:oversized_tree]
+  expect concerns(copies(4, ["tttccc"])) == [:unsettled]
+  expect concerns(copies(2, ["ttcttt", "cctccc"])) == [:dominated]
   expect concerns(["ttttttcccccc", "cccccctttttt"]) == [:closed_groups]
+  expect concerns(["ttcctc", "ccttct"]) == [:few_pairs]
 }
 
-test "an empty survey hasn't spread" { expect concerns([]) == [:near_seeds, :unsettled] }
+test "an empty survey hasn't spread" {
+  expect concerns([]) == [:near_seeds, :unsettled, :few_pairs]
+}
 
 test "one question holds a survey back, wherever it comes among good ones" {
   mixed: List<Str> = ["ttccttccttcc", "ccttccttcctt"]
@@ -49,21 +56,24 @@ test "one question holds a survey back, wherever it comes among good ones" {
     (:unsettled, ["tttttcttcccc", "tttttcttcccc"]),
     (:dominated, ["ttctttctttct", "cctccctccctc"]),
     (:closed_groups, ["ttttttcccccc", "cccccctttttt"]),
+    (:few_pairs, ["ttcctt-cttcc", "ccttcc-tcctt"]),
   ]
 
   var questions = List.filled(3, mixed)
   expect judged(questions).has_spread
 
-  (concern, chains) = troubles[each(0..3)]
+  (concern, chains) = troubles[each(0..troubles.size)]
   questions[each(0..3)] = chains
   expect judged(questions).concerns == [concern]
 }
 
 test "a question that everyone skipped hasn't settled" {
   found = judged([["ttcctc", "ccttct"], ["------", "------"]])
-  expect found.concerns == [:unsettled]
+  expect found.concerns == [:unsettled, :few_pairs]
   expect found.questions[1] == Finding {
     key: "q1",
+    answered: 0,
+    pairs: 0,
     settled_at: none,
     dominant_seed_id: none,
     weighted_dominant_seed_id: none,
@@ -76,7 +86,7 @@ test "groups are closed once the homophily index is over 0.7" {
   at_limit = judged([["tttttccccctttttcccccc", "ccccctttttccccctttttt"]])
   expect at_limit.questions[0].homophily == some(0.7) and at_limit.has_spread
 
-  over = judged([["ttttcccc", "cccctttt"]])
+  over = judged([copies(5, ["ttttcccc", "cccctttt"])])
   expect over.questions[0].homophily == some(0.7143) and over.concerns == [:closed_groups]
 }
 
