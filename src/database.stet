@@ -195,5 +195,14 @@ pub Migrations is db.Schema {
             check (excluded_because is null or network_size is null)
         """,
     ),
+    // The rules above keep this true afterward, since they let no open code reach that person.
+    db_rules.on_update(
+      "excluded_holds_no_open_code",
+      "respondent",
+      """
+        new.excluded_because is null or not exists (select 1 from code
+          where study_id = new.study_id and holder_id = new.id and status = 'open')
+        """,
+    ),
   ]
 }

@@ -172,3 +172,21 @@ test "the database refuses a new code for an excluded respondent, but lets an ol
     expect add_recruit(code, fake, fake, generation: 1) == "saved"
   })
 }
+
+test "the database excludes nobody who still holds an open code" {
+  with_server(() => {
+    (study, elsewhere) = (new_study(), new_study(name: "ray"))
+    fake = study.seed()
+    _ = elsewhere.code_for(elsewhere.seed())
+    _ = study.code_for(study.recruit(fake))
+    code = study.code_for(fake)
+
+    exclusion: Sql = """
+      update respondent set excluded_because = 'x', answers = null
+      where study_id = {study.id} and id = {fake}
+      """
+    expect outcome(exclusion).contains("excluded_holds_no_open_code")
+    _ = study.withdraw(code)
+    expect outcome(exclusion) == "saved"
+  })
+}
