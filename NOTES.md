@@ -3,8 +3,7 @@
 ## Open questions about the spec
 
 - **Should a code be replaceable when its holder couldn't be issued one?** The ticket for
-  replacements doesn't say, and its new code would break rule 4 or 5. That happens if the holder has
-  been excluded, or if lower limits or exclusions have left the tree, the holder or the study over a
+  replacements doesn't say, and its new code would break rule 4 or 5. That happens if lower limits or exclusions have left the tree, the holder or the study over a
   limit. For now those rules win: the replacement gets 409, and the stray code works until a
   researcher withdraws it. Allowing it would add no open code, but both rules would need an exception.
 
@@ -28,6 +27,7 @@
     replacing it.
 14. A survey is never said to have spread unless some question was answered, and every answered
     question has at least 20 pairs.
+15. An excluded respondent never holds a code that could still admit someone.
 
 ## Other rules
 
@@ -44,7 +44,8 @@
 - A code may be typed in either case, with or without its hyphen. O is read as 0, and I and L as 1.
 - A refused interview doesn't use up its code.
 - An exclusion can't be undone. The excluded person leaves the sample, and gets no more codes. Their
-  unused codes work until they're withdrawn.
+  unused codes are withdrawn with it, both or neither happening. That includes people who were
+  excluded by an older build, whose codes are withdrawn at startup.
 - The hash that's kept for a day for retries stays, even after an exclusion, because a retried
   interview must still get its respondent's id.
 - Homophily counts only pairs in which both people answered. An excluded recruiter's own recruiter

@@ -7,7 +7,8 @@ should get the remaining codes.
 
 ## Running it
 
-It needs Postgres 14 or later, and creates its own tables. Several copies can share a database.
+It needs Postgres 14 or later, and creates its own tables. Several copies can share a database. Stop
+older builds when you upgrade, since the database may refuse their writes.
 
     stet build
     export ADMIN_TOKEN=$(openssl rand -hex 16)
@@ -47,7 +48,7 @@ and `GET /studies` lists its own. The rest are under `/studies/:study`, for that
 | `POST /seeds` | r i | Records a starting person's `{answers, network_size}`, as generation 0 |
 | `POST /respondents` | r i | Records a recruit's `{code, answers, network_size}` |
 | `GET /respondents`, `/respondents/:id` | r a | Shows answers, network sizes and ancestry |
-| `POST /respondents/:id/exclusion` | r | Erases a false response's answers and network size, for a `{reason}` |
+| `POST /respondents/:id/exclusion` | r | Erases a false response's answers and network size, and withdraws their unused codes, for a `{reason}` |
 | `POST /respondents/:id/codes` | r i | Issues `{count}` codes for them to pass on |
 | `GET /codes/:code` | r i | Checks a code |
 | `GET /codes?status=&holder_id=&seed_id=` | r | Lists codes |
@@ -66,10 +67,12 @@ be null or left out.
 
 Replace a code that has been lost or has reached strangers. The reply is 201 with the new code, as
 `GET /codes/:code` shows it. It's one code for another, so it takes no more of the holder's allowance,
-the tree's share or the budget. But it's refused if the holder has been excluded (409 `excluded`), or
-if one of those limits is already exceeded, as it can be after it's lowered (409 `tree_full`,
-`allowance_spent` or `budget_spent`). **The old code then still works, so ask a researcher to withdraw
-it.**
+the tree's share or the budget. But it's refused if one of those limits is already exceeded, as it can
+be after it's lowered (409 `tree_full`, `allowance_spent` or `budget_spent`). **The old code then
+still works, so ask a researcher to withdraw it.**
+
+An exclusion withdraws that person's unused codes, which frees their places in the tree's share and
+the budget. Their used codes, their recruits and their recruits' codes stay as they are.
 
 A list with `items` comes 100 at a time, so pass its `next` as `?after=`. An error is `{"error": …}`,
 often with a `code` such as `code_used` or `tree_full`.
@@ -204,6 +207,7 @@ recruiters, and working out the gaps, shifts and indexes that the concerns go by
   ancestry ever changes, and no respondent is deleted. A question is never edited or deleted.
 - A new code is within the tree's share, the allowance and the budget, and its holder hasn't been
   excluded. A code stays with its holder and is never deleted. Once it's used or withdrawn, it stays so.
+- Nobody is excluded and left holding an open code.
 - A study has a researcher.
 
 **Only tested:**

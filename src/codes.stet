@@ -104,6 +104,13 @@ fn withdraw(edit tx: Tx, codes: sql.Writable<Codes>, invitation: Invitation) {
   tx.must_change("update {codes} set status = 'withdrawn' where code = {invitation.code}")
 }
 
+pub fn withdraw_unused(edit tx: Tx, researcher: Researcher, holder_id: Int) {
+  tx.execute("""
+    update {researcher.codes()} set status = 'withdrawn'
+    where holder_id = {holder_id} and status = 'open'
+    """)
+}
+
 data EmptyBody is Json {}
 
 // The old code goes first, so that the new one can have its place under each limit. If the new one

@@ -204,5 +204,14 @@ pub Migrations is db.Schema {
           where study_id = new.study_id and holder_id = new.id and status = 'open')
         """,
     ),
+    // This comes after that rule, so that an older build that's still serving can't leave any more.
+    db.step(
+      "withdraw_codes_of_excluded",
+      """
+        update code set status = 'withdrawn'
+        where status = 'open' and (study_id, holder_id) in
+          (select study_id, id from respondent where excluded_because is not null)
+        """,
+    ),
   ]
 }

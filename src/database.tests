@@ -161,15 +161,15 @@ test "the database keeps every code, with the holder who was given it" {
   })
 }
 
-test "the database refuses a new code for an excluded respondent, but lets an old one close" {
+test "the database refuses an excluded respondent a new code, or a recruit by an old one" {
   with_server(() => {
     (study, elsewhere) = (new_study(), new_study(name: "ray"))
     (fake, real, _) = (study.seed(), study.seed(), elsewhere.seed())
     code = study.code_for(fake)
-    _ = study.exclude(fake)
+    expect study.exclude(fake).status() == 204
     expect add_code(fake).contains("code_holder_not_excluded")
     expect add_code(real) == "saved"
-    expect add_recruit(code, fake, fake, generation: 1) == "saved"
+    expect add_recruit(code, fake, fake, generation: 1).contains("used_code_has_recruit")
   })
 }
 

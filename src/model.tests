@@ -66,6 +66,9 @@ pub fn Model.apply(edit self, step: Step) -> Outcome {
     :exclude(id) => {
       if @is_excluded(id) { return :refused(409, "excluded") }
       @people[id - 1].response = none
+      for edit code in @codes {
+        if code == Code { holder_id: id, status: :open } { code.status = :withdrawn }
+      }
     }
     :set_limits(limits) => @limits = limits
   }

@@ -208,13 +208,12 @@ test "no replacement goes past a limit that was lowered, and the old code still 
   })
 }
 
-test "an excluded respondent gets no replacement, and a researcher can still withdraw their code" {
+test "an excluded respondent gets no replacement, since their codes have been withdrawn" {
   with_server(() => {
     (study, a, b, c) = study_with_codes()
     _ = study.exclude(1)
-    expect is_conflict(study.replace(a), "excluded")
-    expect statuses(study) == with_statuses(open: [a, b, c])
-    expect study.withdraw(a).status() == 204
     expect is_conflict(study.replace(a), "code_withdrawn")
+    expect is_conflict(study.withdraw(a), "code_withdrawn")
+    expect statuses(study) == with_statuses(open: [], withdrawn: [a, b, c])
   })
 }

@@ -153,8 +153,8 @@ fn show_respondent(analyst: Analyst, edit tx: Tx, id: Int) -> Respondent {
 type Reason = Text where not it.is_blank() and it.char_count() <= 1_000
 data Exclusion is Json { reason: Reason }
 
-// Erases the answers and the network size for good. The row stays, as the link between a recruiter
-// and later recruits.
+// Erases the answers and the network size for good, and stops that person recruiting. The row
+// stays, as the link between a recruiter and later recruits.
 fn exclude(researcher: Researcher, edit tx: Tx, id: Int, exclusion: Exclusion) {
   stored = error.found(tx.find<Stored>(researcher.member.respondents(), id))
   if stored.excluded_because is not none {
@@ -166,4 +166,5 @@ fn exclude(researcher: Researcher, edit tx: Tx, id: Int, exclusion: Exclusion) {
     set answers = null, network_size = null, excluded_because = {exclusion.reason}
     where id = {id}
     """)
+  codes.withdraw_unused(edit tx, researcher, id)
 }

@@ -98,7 +98,7 @@ test "an exclusion erases the answers, and keeps the recruits' ancestry" {
 
     expect study.issue(fake, 1).text_at("code") == "excluded"
     expect study.exclude(fake).text_at("code") == "excluded"
-    expect study.admit(unused).int_at("generation") == 2
+    expect study.admit(unused).text_at("code") == "code_withdrawn"
   })
 }
 

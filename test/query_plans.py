@@ -52,6 +52,7 @@ def call_each_route(token, study):
     recruit = must(token, "POST", study + "/respondents", {"code": used, "answers": {}})["id"]
     replacement = must(token, "POST", f"{study}/codes/{lost}/replacement", {})["code"]
     must(token, "DELETE", f"{study}/codes/{replacement}")
+    must(token, "POST", f"{study}/respondents/{recruit}/codes", {"count": 1})
     must(token, "POST", f"{study}/respondents/{recruit}/exclusion", {"reason": "has no truck"})
 
     for path in [
