@@ -1,7 +1,7 @@
 import keys
 import server/scenarios
 import ./quota { Limits }
-import ./scenes { Study, new_study, roomy, with_server }
+import ./scenes { Study, new_study, roomy, study_of_chains, with_server }
 
 with scenarios, Keys, keys.KeyChecks = scenes.test_keys()
 
@@ -40,5 +40,21 @@ test "a plan can be followed to the end, and then nobody can have another code" 
     for (id, codes) in planned(study) { expect study.issue(id, codes).status() == 201 }
     expect planned(study).is_empty()
     for id in 1..=5 { expect study.issue(id, 1).status() == 409 }
+  })
+}
+
+test "excluded people count in a tree's turn for codes, but not in its room" {
+  with_server(() => {
+    study = study_of_chains([(4, "T".repeat(10))])
+    for id in 1..=8 { expect study.exclude(id).status() == 204 }
+    expect planned(study, "?count=4") == [(10, 1), (20, 1), (30, 1), (40, 1)]
+
+    trees = study.get("/trees")
+    expect ["size", "excluded", "room"].map(field => trees.int_at("trees.0.{field}")) == [2, 8, 88]
+
+    _ = study.change_limits(`{"planned_size":40,"max_tree_percent":25}`)
+    lowered = study.get("/trees")
+    expect List.filled_by(4, at => lowered.int_at("trees.{at}.room")) == [8, 0, 0, 0]
+    expect planned(study, "?count=4") == [(10, 3), (9, 1)]
   })
 }
