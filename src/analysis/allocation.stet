@@ -14,11 +14,12 @@ pub fn allocate(standing: Standing, forest: [Branches], codes: Size) -> List<Lis
   claim result.sum(grants => grants.sum()) == min(codes, standing.codes_left())
     or every i in 0..forest.size { not has_room_left(standing, forest[i], result[i]) }
 
-  // No tree is given a code that should have gone to a smaller one.
+  // No tree is given a code that should have gone to a smaller one, counting excluded people and
+  // unused codes.
   claim every i in 0..forest.size {
     every j in 0..forest.size {
       if result[i].sum() > 0 and has_room_left(standing, forest[j], result[j]) {
-        size_with(forest[i].tree, result[i]) <= size_with(forest[j].tree, result[j]) + 1
+        size_with(forest[i], result[i]) <= size_with(forest[j], result[j]) + 1
       }
     }
   }
@@ -53,7 +54,10 @@ spec fn has_room_left(standing: Standing, branches: Branches, grants: [Size]) ->
     and grants.sum() < branches.holders.sum(holder => standing.allowance_left(holder))
 }
 
-spec fn size_with(tree: Tree, grants: [Size]) -> Int { tree.size + tree.open_codes + grants.sum() }
+spec fn size_with(branches: Branches, grants: [Size]) -> Int {
+  people = branches.tree.size + branches.holders.count(holder => holder.is_excluded)
+  people + branches.tree.open_codes + grants.sum()
+}
 
 fn allowances(standing: Standing, branches: Branches) -> List<Size> {
   branches.holders.map(holder => standing.allowance_left(holder))
