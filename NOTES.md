@@ -28,6 +28,8 @@
 14. A survey is never said to have spread unless some question was answered, and every answered
     question has at least 20 pairs.
 15. An excluded respondent never holds a code that could still admit someone.
+16. The plan never gives a tree a code that should have gone to a smaller one, counting excluded
+    people and unused codes.
 
 ## Other rules
 

@@ -151,8 +151,10 @@ another aren't taken together as a group.
 For issuing codes, a tree's permitted share is `max_tree_percent` of the `planned_size`, or of the
 sample so far once that's larger. So early on, a tree can be oversized and still get codes.
 
-The plan gives each code to the smallest tree that has room, counting its unused codes, and within
-that tree to the latest generation. No report can notice a group that nobody has reached.
+The plan gives each code to the smallest tree that has room, counting its excluded people and its
+unused codes, and within that tree to the latest generation. Excluded people only count for that
+order, and not toward a tree's size, share or room. No report can notice a group that nobody has
+reached.
 
 ## What's proved, and what's tested
 
@@ -167,8 +169,9 @@ that a request can't fail or panic.
 - They're also refused for an excluded respondent, or beyond a respondent's allowance or the study's
   budget. The limits refuse nothing else. Which reason a refusal gives is only tested.
 - A plan stays within all of those limits, and holds a code back only if no tree could take it.
-- A plan shares codes evenly. Counting unused codes, a tree that gets any ends up at most one larger
-  than any tree that could have taken more. Who comes first within a tree is only tested.
+- A plan shares codes evenly. Counting excluded people and unused codes, a tree that gets any ends up
+  at most one larger than any tree that could have taken more. Ties, and who comes first within a
+  tree, are only tested.
 
 **Of a replacement, only the order of its steps is proved.** It looks up the code that was typed,
 withdraws it, and then asks once for one new code for the same holder. If that's refused, it fails.

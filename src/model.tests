@@ -204,6 +204,11 @@ pub fn Model.outline(self, id: Int) -> List<Node> {
 pub data Plan is Json { codes_left: Int, codes_planned: Int, grants: List<Grant> }
 pub data Grant { seed_id: Int, respondent_id: Int, generation: Int, codes: Int }
 
+// Unlike a tree's size, this counts those who were excluded.
+fn Model.people_and_codes_in(self, seed_id: Int) -> Int {
+  @places().count(place => place.seed_id == seed_id) + @open_codes_in(seed_id)
+}
+
 // Issues single codes in a copy of the study, until it has `most` or they're all refused.
 pub fn Model.plan(self, most: Int? = none) -> Plan {
   queue = @places().sorted_by(place => {
@@ -214,7 +219,7 @@ pub fn Model.plan(self, most: Int? = none) -> Plan {
   var future = copy self, chosen = List<Int>()
   while some(chosen.size) != most {
     allowed = queue.filter(place => future.refusal(place.id, 1) is none)
-    next = allowed.min_by(place => future.size_with_codes(place.seed_id)) else break
+    next = allowed.min_by(place => future.people_and_codes_in(place.seed_id)) else break
     _ = future.apply(:issue(next.id, 1))
     chosen.push(next.id)
   }

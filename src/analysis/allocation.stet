@@ -1,7 +1,8 @@
 // Shares out codes, so that the smallest trees catch up and their chains get longer.
 import ../quota { Holder, Standing, Tree }
 
-// A tree and its respondents, with those who should get codes first at the front.
+// A tree and all of its respondents, even excluded ones. Those who should get codes first are at
+// the front.
 pub data Branches { tree: Tree, holders: List<Holder> }
 
 // Returns how many of `codes` each holder should get, in a list for each tree.
@@ -24,8 +25,9 @@ pub fn allocate(standing: Standing, forest: [Branches], codes: Size) -> List<Lis
     }
   }
 
+  // Excluded people count in the order, or giving false responses would move a tree to the front.
   demands = forest.map(branches => Demand {
-    size: branches.tree.potential_size(),
+    size: branches.tree.potential_size() + branches.holders.count(holder => holder.is_excluded),
     room: min(standing.room_in(branches.tree), allowances(standing, branches).sum()),
   })
 

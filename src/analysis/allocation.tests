@@ -33,7 +33,7 @@ fn one_at_a_time(
     for t, branches in forest {
       for h, holder in branches.holders {
         if standing.refusal(branches.tree, holder, 1) is none {
-          allowed.push((branches.tree.size + branches.tree.open_codes, t, h))
+          allowed.push((branches.holders.size + branches.tree.open_codes, t, h))
         }
       }
     }
