@@ -2,7 +2,7 @@ import keys
 import server/scenarios
 import ./questionnaire { Question }
 import ./quota { Limits }
-import ./scenes { Study, new_study, roomy, study_of_chains, with_server }
+import ./scenes { Study, food_question, new_study, roomy, study_of_chains, with_server }
 
 with scenarios, Keys, keys.KeyChecks = scenes.test_keys()
 
@@ -217,5 +217,35 @@ test "20 pairs are enough, and 19 are too few" {
     too_few = study_of_chains([(2, "TCTCTC"), (1, "CTCTCT"), (1, "CTCTC-")])
     expect answered_and_pairs(too_few) == (23, 19)
     expect_verdict(too_few, "[]", `["few_pairs"]`)
+  })
+}
+
+// ## Questions that nobody answered
+
+const with_van: List<Question> = [
+  food_question,
+  Question { key: "van", prompt: "Do you have a van?", choices: ["yes", "no"] },
+]
+
+test "a question holds a survey back only while someone in the sample has answered it" {
+  with_server(() => {
+    study = study_of_chains([(2, "TC".repeat(6)), (2, "CT".repeat(6))], with_van)
+    expect_verdict(study, "[]", "[]")
+    found = study.get("/spread")
+    expect found.text_at("questions.1.key") == "van" and answered_and_pairs(study, 1) == (0, 0)
+    expect found.json_at("questions.1.settled_at") == "null"
+
+    fifth = study.post("/seeds", `{"answers":{"van":"yes"}}`).int_at("id")
+    expect_verdict(study, "[]", `["unsettled","dominated","few_pairs"]`)
+    expect study.exclude(fifth).status() == 204
+    expect_verdict(study, "[]", "[]")
+  })
+}
+
+test "if nobody answered any question, they all count" {
+  with_server(() => {
+    skipped = study_of_chains([(4, "-".repeat(12))], with_van)
+    expect_verdict(skipped, "[]", `["unsettled","few_pairs"]`)
+    expect_verdict(study_of_chains([], with_van), "[]", `["near_seeds","unsettled","few_pairs"]`)
   })
 }
