@@ -393,6 +393,22 @@ test "the verdict is what the plain version gives" (seed: u64, max_tree_percent:
     == verdict(mixed_questions, people, max_tree_percent)
 }
 
+test "a question that nobody answered changes no verdict, wherever it comes" (seed: u64) {
+  var rng = random.new(seed)
+  var people = draw_sample(edit rng), questions = copy mixed_questions
+  before = spread.judge(questions, people, 50)
+
+  for added in 0..3 {
+    at = rng.between(0, questions.size)
+    questions.insert(at, Question { key: "skipped{added}", prompt: "Van?", choices: ["yes", "no"] })
+    for edit person in people { person.answers.insert(at, none) }
+
+    after = spread.judge(questions, people, 50)
+    expect after.concerns == before.concerns and after.has_spread == before.has_spread
+    expect after == verdict(questions, people, 50)
+  }
+}
+
 test "the drawn surveys raise each concern, and some of them have spread" {
   var rng = random.new(1)
   verdicts = List.filled_by(100, _ => verdict(mixed_questions, draw_sample(edit rng), 50))
