@@ -141,6 +141,9 @@ Each of the verdict's `questions` gives its `pairs`, as its homophily report cou
 and how many people in the sample `answered` it. **20 pairs are a minimum, and don't prove that groups
 mix.**
 
+A question that nobody in the sample answered is listed, but raises no concern. **One answer is enough
+for it to count.** If nobody answered any question, they all count.
+
 A *group* is the recruiters who gave one answer to a question. It's *closed* if its own `index`, as
 the homophily report shows it, is over 0.7, and chance alone would have brought it at least 10
 recruits with another answer. That number is the group's pairs, times the exact share of all the
@@ -183,7 +186,8 @@ The rest is only tested:
 **Proved about results,** for any sample:
 - A survey `has_spread` exactly when it has no concerns, and each concern is raised as the table above
   says. For `unsettled`, `dominated`, `closed_groups` and `few_pairs`, that's going by the numbers in
-  each question's reports, and one question is enough.
+  each question's reports. One question is enough, and one that nobody answered only counts if nobody
+  answered any.
 - A survey never `has_spread` unless some question was answered, and every answered question has at
   least 20 pairs.
 - `closed_choices` has exactly the groups that the homophily report shows to be closed, in order.

@@ -43,6 +43,8 @@ pub fn make(choices: [Text], at: Size, interviews: [Interview], weighting: Weigh
     }
   }
 
+  claim if interviews.count(each => each.has_answered(at)) == 0 { result.trees.is_empty() }
+
   // Each answer is counted once, and equal weights make no difference.
   claim result.counts.size == choices.size and every choice in 0..choices.size {
     result.counts[choice] == times_chosen(interviews, at, choice)
@@ -92,6 +94,7 @@ pub fn make(choices: [Text], at: Size, interviews: [Interview], weighting: Weigh
 }
 
 fn weighted_answers(interviews: [Interview], at: Size, weights: [Size]) -> List<WeightedAnswer> {
+  claim result.size == interviews.count(each => each.has_answered(at))
   claim result.sum(each => each.weight) == weight_in(interviews, at, weights, none)
   claim every seed_id: Int {
     tree_weight(result, seed_id) == weight_in(interviews, at, weights, seed_id)
@@ -149,6 +152,7 @@ fn add_up(choices: Size, answers: [WeightedAnswer]) -> List<Size> {
 
 // Compares the trees as the influence report does, with weights in place of its counts.
 fn contributions(answers: [WeightedAnswer], whole: [Size]) -> List<Contribution> {
+  claim if answers.is_empty() { result.is_empty() }
   claim every answer in answers { result.any(tree => tree.seed_id == answer.seed_id) }
   claim every tree in result {
     if tree_weight(answers, tree.seed_id) * 100_000 > whole.sum() * 50_005 {

@@ -38,6 +38,10 @@ pub fn measure(choices: [Text], observations: [Observation]) -> Homophily {
     if only_invites_own_kind(observations, choice) { group.likeness.index == some(1) }
   }
 
+  claim every group in result.groups {
+    if group.likeness.pairs == 0 { group.likeness.index is none }
+  }
+
   var recruited = List.filled(choices.size, List.filled(choices.size, 0))
   for at, observation in observations {
     invariant recruited.size == choices.size and every row in recruited { row.size == choices.size }

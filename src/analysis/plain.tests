@@ -249,6 +249,7 @@ pub fn verdict(questions: [Question], sample: [Interview], max_tree_percent: Int
 
   if oversized_trees.size > 0 { concerns.add(:oversized_tree) }
 
+  has_any_answer = sample.any(person => person.answers.any(answer => answer is not none))
   var findings = List<Finding>()
   for at, question in questions {
     answers = poll(questions, at, sample)
@@ -263,13 +264,15 @@ pub fn verdict(questions: [Question], sample: [Interview], max_tree_percent: Int
       closed_choices: answers.closed_choices(),
     }
 
+    findings.push(finding)
+    if answers.people.is_empty() and has_any_answer { continue }
+
     if finding.settled_at is none { concerns.add(:unsettled) }
     if finding.dominant_seed_id is not none { concerns.add(:dominated) }
     if finding.weighted_dominant_seed_id is not none { concerns.add(:dominated) }
     if (finding.homophily else 0) > 0.7 { concerns.add(:closed_groups) }
     if finding.closed_choices.size > 0 { concerns.add(:closed_groups) }
     if finding.pairs < 20 { concerns.add(:few_pairs) }
-    findings.push(finding)
   }
 
   Spread {

@@ -74,14 +74,19 @@ pub fn judge(questions: [Question], interviews: [Interview], max_tree_percent: P
       == (tree_size(interviews, seed_id) * 100 > max_tree_percent * interviews.size)
   }
 
-  // One question is enough to hold a survey back.
-  claim result.concerns.has(:unsettled) == result.questions.any(each => each.settled_at is none)
+  // One question is enough to hold a survey back, if it counts.
+  claim result.concerns.has(:unsettled)
+    == result.questions.any(each => counts(each, result.questions) and each.settled_at is none)
   claim result.concerns.has(:dominated) == result.questions.any(
-    each => each.dominant_seed_id is not none or each.weighted_dominant_seed_id is not none
+    each => counts(each, result.questions)
+      and (each.dominant_seed_id is not none or each.weighted_dominant_seed_id is not none)
   )
-  claim result.concerns.has(:closed_groups)
-    == result.questions.any(each => (each.homophily else 0) > 0.7 or each.closed_choices.size > 0)
-  claim result.concerns.has(:few_pairs) == result.questions.any(each => each.pairs < 20)
+  claim result.concerns.has(:closed_groups) == result.questions.any(
+    each => counts(each, result.questions)
+      and ((each.homophily else 0) > 0.7 or each.closed_choices.size > 0)
+  )
+  claim result.concerns.has(:few_pairs)
+    == result.questions.any(each => counts(each, result.questions) and each.pairs < 20)
   claim result.has_spread == result.concerns.is_empty()
 
   // Finding nothing wrong isn't enough. It takes answers, and pairs that could show a closed group.
@@ -141,18 +146,45 @@ pub fn judge(questions: [Question], interviews: [Interview], max_tree_percent: P
   weighting = weights.assign(interviews)
   findings = List.filled_by(questions.size, at => examine(questions[at], at, interviews, weighting))
 
+  prove if weighting is some(found) {
+    every at in 0..questions.size {
+      every seed_id: Int {
+        if estimate.has_most_weight(interviews, at, found.weights, seed_id) {
+          findings[at].weighted_dominant_seed_id is not none
+        }
+      }
+    }
+  }
+
+  prove every at in 0..questions.size {
+    report = homophily.measure(questions[at].labels(), sample.observe(interviews, at))
+    every choice in 0..report.groups.size {
+      if shows_closed(report, choice) { findings[at].closed_choices.size > 0 }
+    }
+  }
+
+  // A question can't be removed, so one that everyone skips mustn't hold the others back.
+  has_answers = findings.any(finding => finding.answered > 0)
+  counted = findings.filter(finding => finding.answered > 0 or not has_answers)
+
   concerns = Concern.all.filter(concern => match concern {
     :near_seeds => beyond == 0 or beyond * 2 < interviews.size
     :oversized_tree => not oversized_trees.is_empty()
-    :unsettled => findings.any(finding => finding.settled_at is none)
-    :dominated => findings.any(
+    :unsettled => counted.any(finding => finding.settled_at is none)
+    :dominated => counted.any(
       finding => finding.dominant_seed_id is not none
         or finding.weighted_dominant_seed_id is not none
     )
     :closed_groups =>
-      findings.any(finding => is_high(finding.homophily) or not finding.closed_choices.is_empty())
-    :few_pairs => findings.any(finding => finding.pairs < min_pairs)
+      counted.any(finding => is_high(finding.homophily) or not finding.closed_choices.is_empty())
+    :few_pairs => counted.any(finding => finding.pairs < min_pairs)
   })
+
+  prove every at in 0..questions.size {
+    if concerns.is_empty() {
+      findings[at].weighted_dominant_seed_id is none and findings[at].closed_choices.is_empty()
+    }
+  }
 
   Spread {
     has_spread: concerns.is_empty(),
@@ -162,6 +194,11 @@ pub fn judge(questions: [Question], interviews: [Interview], max_tree_percent: P
     oversized_trees,
     questions: findings,
   }
+}
+
+// A question counts if someone in the sample answered it, or if nobody answered any.
+spec fn counts(finding: Finding, findings: [Finding]) -> Bool {
+  finding.answered >= 1 or every other in findings { other.answered == 0 }
 }
 
 // Codes are rationed by the planned size, so a tree can be oversized until the others catch up.
@@ -200,6 +237,11 @@ fn examine(
 
   claim every choice in 0..question.choices.size {
     if is_cut_off(sample.observe(interviews, at), choice) { result.closed_choices.size > 0 }
+  }
+
+  // Leaving out a question that nobody answered hides neither of these.
+  claim if result.answered == 0 {
+    result.weighted_dominant_seed_id is none and result.closed_choices.is_empty()
   }
 
   (choices, observations) = (question.labels(), sample.observe(interviews, at))

@@ -67,9 +67,9 @@ test "one question holds a survey back, wherever it comes among good ones" {
   expect judged(questions).concerns == [concern]
 }
 
-test "a question that everyone skipped hasn't settled" {
-  found = judged([["ttcctc", "ccttct"], ["------", "------"]])
-  expect found.concerns == [:unsettled, :few_pairs]
+test "a question that everyone skipped hasn't settled, but raises no concern" {
+  found = judged([copies(2, ["ttcctc", "ccttct"]), copies(4, ["------"])])
+  expect found.concerns.is_empty()
   expect found.questions[1] == Finding {
     key: "q1",
     answered: 0,
