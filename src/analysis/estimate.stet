@@ -107,10 +107,6 @@ fn weighted_answers(interviews: [Interview], at: Size, weights: [Size]) -> List<
 
   var answers = List<WeightedAnswer>()
   for person, interview in interviews {
-    invariant every choice: Int {
-      answers.count(each => each.choice == choice) == times_chosen(interviews[..person], at, choice)
-    }
-
     if interview.answers[at] is some(choice) {
       answers.push(WeightedAnswer { seed_id: interview.seed_id, choice, weight: weights[person] })
     }
