@@ -1,7 +1,7 @@
 import keys
 import tasks
 import server/scenarios
-import ./scenes { new_study, with_server }
+import ./scenes { add_account, new_study, with_server }
 
 with scenarios, Keys, keys.KeyChecks = scenes.test_keys()
 
@@ -22,11 +22,35 @@ test "a member can do what their role allows, until they're removed" {
   })
 }
 
-test "an account that doesn't exist can't join a team" {
+test "a researcher is shown whom they've let in, and so is the team" {
+  with_server(() => {
+    (study, ana) = (new_study(name: "Rita"), add_account("Ana"))
+    seat = `{"account_id":2,"name":"Ana","role":"analyst"}`
+    expect study.set_role(ana.id, :analyst).body == seat
+
+    listed = ana.client.get("{study.path}/team")
+    expect listed.json_at("items.0") == `{"account_id":1,"name":"Rita","role":"researcher"}`
+    expect listed.json_at("items.1") == seat and listed.int_at("items.size") == 2
+  })
+}
+
+test "an account that doesn't exist can't join a team, and only a researcher is told why" {
   with_server(() => {
     study = new_study()
-    expect study.set_role(99, :analyst).status() == 409
-    expect study.get("/team").int_at("items.size") == 1
+    (ana, sam) = (study.hire("Ana", :analyst), add_account("Sam"))
+    before = study.get("/team").body
+    unknown = study.set_role(99, :analyst)
+    expect unknown.status() == 404 and unknown.text_at("code") == "unknown_account"
+
+    body = `{"role":"analyst"}`
+    no_study = sam.client.put("/studies/99/team/{sam.id}", body)
+    for id in [99, sam.id] {
+      expect ana.client.put("{study.path}/team/{id}", body).status() == 403
+      outside = sam.client.put("{study.path}/team/{id}", body)
+      expect outside.status() == 404 and outside.body == no_study.body
+    }
+
+    expect study.get("/team").body == before
   })
 }
 
