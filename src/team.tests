@@ -1,4 +1,6 @@
+import json
 import keys
+import random
 import tasks
 import server/scenarios
 import ./scenes { add_account, new_study, with_server }
@@ -51,6 +53,41 @@ test "an account that doesn't exist can't join a team, and only a researcher is 
     }
 
     expect study.get("/team").body == before
+  })
+}
+
+// Two of these are the same, as two people's names can be.
+const names: List<Text> = ["Ana", "Ana", "Ivy", "Zoë", `O'Neil "Bo"`, "NULL", "7"]
+
+fn seat_json(id: Int, name: Str, role: Role) -> Text {
+  json.object().put("account_id", id).put("name", name).put("role", role).finish()
+}
+
+test "whichever ids are typed, each reply and each team's list say who has access" (seed: u64) {
+  with_server(() => {
+    var rng = random.new(seed), name_of = Map<Int, Text>()
+    studies = ["rita", "ray"].map(name => new_study(name: name))
+    for name in names { name_of[add_account(name).id] = name }
+
+    // For each study, the seats of everyone but its founder.
+    var teams = List.filled(studies.size, Map<Int, Text>())
+    for _ in 0..20 {
+      (at, role) = (rng.below(studies.size), Role.all[rng.below(Role.all.size)])
+      id = if rng.chance(0.8) { rng.between(3, 11) } else { [-1, 0, Int.max_value()][rng.below(3)] }
+      reply = studies[at].set_role(id, role)
+      if name_of.get(id) is some(name) {
+        expect reply.body == seat_json(id, name, role)
+        teams[at][id] = reply.body
+      } else {
+        expect reply.status() == 404 and reply.text_at("code") == "unknown_account"
+      }
+
+      for each_at, study in studies {
+        listed = study.get("/team")
+        expect List.filled_by(listed.int_at("items.size") - 1, i => listed.json_at("items.{i + 1}"))
+          == teams[each_at].entry_list().sorted_by(entry => entry.key).map(entry => entry.value)
+      }
+    }
   })
 }
 
