@@ -42,7 +42,7 @@ and `GET /studies` lists its own. The rest are under `/studies/:study`, for that
 
 | Route | Who | What it does |
 |-|-|-|
-| `GET` (the study itself), `/questions`, `/team` | r i a | Shows the study |
+| `GET` (the study itself), `/questions`, `/team` | r i a | Shows the study, its questions or its team |
 | `PATCH /limits` | r | Changes any of the four limits |
 | `PUT`, `DELETE /team/:account` | r | Gives an account a `{role}`, or removes it |
 | `POST /seeds` | r i | Records a starting person's `{answers, network_size}`, as generation 0 |
@@ -61,6 +61,10 @@ and `GET /studies` lists its own. The rest are under `/studies/:study`, for that
 | `GET /questions/:key/estimate` | r a | The result for the whole audience, weighted by network size |
 | `GET /spread` | r a | Whether the survey has spread, and if not, why |
 | `GET /code-plan?count=` | r a | Who should get the next `count` codes, or all that are left |
+
+The reply to `PUT /team/:account`, and each item of `GET /team`, has the `account_id`, the account's
+`name` and the `role`. **Check the name, since that account has access at once.** An unknown account
+gets 404 `unknown_account`. Any researcher can learn any account's name this way.
 
 `network_size` is how many of the audience the person knows, a whole number from 0 to 10,000. It may
 be null or left out.

@@ -174,6 +174,12 @@ pub fn Researcher.study(self) -> sql.Writable<Studies> { Studies.writable(@membe
 pub fn Member.team(self) -> sql.Rows<Team> { Team.readable(@tenant) }
 pub fn Researcher.team(self) -> sql.Writable<Team> { Team.writable(@member.tenant) }
 
+pub data AccountName is Row { id: Int, name: Text }
+
+pub fn Member.team_names(self) -> sql.Rows<AccountName> {
+  Accounts.readable_of_members(Team.members_of(@tenant))
+}
+
 pub type Questionnaire {}
 
 Questionnaire is tables.OfTenant {

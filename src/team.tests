@@ -91,6 +91,21 @@ test "whichever ids are typed, each reply and each team's list say who has acces
   })
 }
 
+test "a retry is shown the name too, and so is a researcher who steps down" {
+  with_server(() => {
+    study = new_study()
+    ray = study.hire("ray", :researcher)
+    rita = study.researcher.client.with_header("idempotency-key", "k")
+    for _ in 0..2 {
+      expect rita.put("{study.path}/team/{ray.id}", `{"role":"researcher"}`).body
+        == seat_json(ray.id, "ray", :researcher)
+    }
+
+    expect study.set_role(1, :analyst).body == seat_json(1, "rita", :analyst)
+    expect study.set_role(1, :researcher).status() == 403
+  })
+}
+
 test "a study keeps a researcher, even if its last two leave at once" {
   with_server(() => {
     study = new_study()
