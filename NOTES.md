@@ -2,10 +2,7 @@
 
 ## Open questions about the spec
 
-- **Should a code be replaceable when its holder couldn't be issued one?** The ticket for
-  replacements doesn't say, and its new code would break rule 4 or 5. That happens if lower limits or exclusions have left the tree, the holder or the study over a
-  limit. For now those rules win: the replacement gets 409, and the stray code works until a
-  researcher withdraws it. Allowing it would add no open code, but both rules would need an exception.
+None.
 
 ## Rules that must always hold
 
@@ -30,6 +27,8 @@
 15. An excluded respondent never holds a code that could still admit someone.
 16. The plan never gives a tree a code that should have gone to a smaller one, counting excluded
     people and unused codes.
+17. A replacement is refused where the tree, the holder or the study is over a limit. The stray code
+    then works until a researcher withdraws it.
 
 ## Other rules
 

@@ -208,6 +208,19 @@ test "no replacement goes past a limit that was lowered, and the old code still 
   })
 }
 
+test "once a researcher withdraws a stray code that was over the limit, another can be replaced" {
+  with_server(() => {
+    (study, a, b, c) = study_with_codes()
+    _ = study.change_limits(`{"codes_per_respondent":2}`)
+    expect is_conflict(study.replace(a), "allowance_spent")
+    expect statuses(study) == with_statuses(open: [a, b, c])
+
+    expect study.withdraw(a).status() == 204
+    d = new_code(study.replace(b))
+    expect statuses(study) == with_statuses(open: [c, d], withdrawn: [a, b])
+  })
+}
+
 test "an excluded respondent gets no replacement, since their codes have been withdrawn" {
   with_server(() => {
     (study, a, b, c) = study_with_codes()
