@@ -230,7 +230,11 @@ recruiters, and working out the gaps, shifts and indexes that the concerns go by
   an interviewer what someone answered or how many they know, or tells another study that someone was
   recruited. They don't look at timing.
 - Races, crashes and retries, including pairs of writes that compete for a tree's last place, and
-  codes that are used and replaced at once through two copies of the server.
+  codes that are used and replaced at once, or while their holder is excluded, through two copies of
+  the server.
+- An exclusion withdraws only that person's unused codes, and an upgrade those of people who were
+  excluded before it.
+- The team's replies name the right accounts.
 - The routes for respondents, codes and reports stay quick on a full study, even if Postgres's
   statistics are stale or it plans badly. test/query_plans.py checks that, and needs `psql`.
 - slow/largest_study.py builds a study of the largest size, 21,000 people with 50 answers each. A

@@ -60,6 +60,7 @@ with running() as server:
     verdict = timed("GET", "/spread")
     assert verdict["concerns"] == ["dominated"]
     assert all(question["weighted_dominant_seed_id"] == SEEDS for question in verdict["questions"])
+    assert {(each["answered"], each["pairs"]) for each in verdict["questions"]} == {(SEEDS + CODES, CODES)}
     assert len(timed("GET", "/respondents")["items"]) == 100
     assert timed("GET", "/codes?status=open")["items"] == []
     timed("POST", f"/respondents/{last}/exclusion", {"reason": "é" * 1_000})

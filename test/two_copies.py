@@ -79,3 +79,24 @@ with running(PORT), running(PORT + 1):
     assert len(holder_of) > 50, "some codes were replaced"
     assert Counter(person["recruiter_id"] for person in recruits) == {seed: 10 for seed in range(1, 6)}
     assert must(token, "GET", study + "/codes?status=open")["items"] == []
+
+# In a third, each seed is excluded while their codes are being used, replaced and added to.
+with running(PORT), running(PORT + 1):
+    token, study = new_study(
+        QUESTIONS, planned_size=300, max_tree_percent=20, codes_per_respondent=3, code_budget=600
+    )
+    for _ in range(30):
+        seed = must(token, "POST", study + "/seeds", {"answers": {}})["id"]
+        a, b = must(token, "POST", f"{study}/respondents/{seed}/codes", {"count": 2})["codes"]
+        exclusion = f"/respondents/{seed}/exclusion", {"reason": "has no truck"}
+        rivals = [exclusion, interview(a), replacement(b), (f"/respondents/{seed}/codes", {"count": 1})]
+        with ThreadPoolExecutor(len(rivals)) as pool:
+            sent = {
+                path: pool.submit(call, token, "POST", study + path, body, rng.choice([PORT, PORT + 1]))
+                for path, body in rng.sample(rivals, len(rivals))
+            }
+        excluded, *others = [sent[path].result() for path, _ in rivals]
+        assert excluded[0] == 204, excluded
+        for (status, reply), refusal in zip(others, ["code_withdrawn", "code_withdrawn", "excluded"]):
+            assert status == 201 or (status, reply["code"]) == (409, refusal), (status, reply)
+        assert must(token, "GET", study + "/codes?status=open")["items"] == []
