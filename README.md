@@ -193,7 +193,7 @@ The rest is only tested:
   each question's reports. One question is enough, and one that nobody answered only counts if nobody
   answered any.
 - A survey never `has_spread` unless some question was answered, and every answered question has at
-  least 20 pairs.
+  least 20 pairs. That goes by the people themselves, and not just by a report.
 - `closed_choices` has exactly the groups that the homophily report shows to be closed, in order.
 - A survey never `has_spread` if, on any question:
   - one tree gave over half of the answers;
@@ -209,8 +209,8 @@ The rest is only tested:
   question. None is dropped or made up.
 
 The rest of each report is only tested. That includes **which seed is named as dominant, an
-estimate's margins, and its shares when weights differ.** It also includes pairing recruits with their
-recruiters, and working out the gaps, shifts and indexes that the concerns go by.
+estimate's margins, and its shares when weights differ.** It also includes finding every pair, with the
+right recruiter's answer, and working out the gaps, shifts and indexes that the concerns go by.
 
 **Checked by the database on every write,** which isn't a proof:
 - A code admits one respondent, and a recruit is in their recruiter's tree, one generation later.

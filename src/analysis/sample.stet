@@ -23,6 +23,13 @@ pub spec fn times_chosen(interviews: [Interview], question: Size, choice: Int) -
   )
 }
 
+// This recruit and their recruiter are both in the sample, and both answered.
+pub spec fn is_paired(recruit: Interview, interviews: [Interview], question: Size) -> Bool {
+  recruit.has_answered(question) and any other in interviews {
+    recruit.recruiter_id == some(other.id) and other.has_answered(question)
+  }
+}
+
 // One answer to a question, and where in the recruitment it came from.
 pub data Observation {
   seed_id: Int,
@@ -51,6 +58,10 @@ pub fn observe(interviews: [Interview], question: Size) -> List<Observation> {
   claim every choice: Int {
     result.count(each => each.choice == choice) == times_chosen(interviews, question, choice)
   }
+
+  // An excluded recruiter, or one who skipped the question, never adds to the number of pairs.
+  claim result.count(each => each.recruiter_choice is not none)
+    <= interviews.count(each => is_paired(each, interviews, question))
 
   choices = Map.of(interviews, interview => (interview.id, interview.answers[question]))
   interviews.filter_map(interview => Observation {

@@ -97,6 +97,7 @@ pub fn judge(questions: [Question], interviews: [Interview], max_tree_percent: P
   claim every at in 0..questions.size {
     if result.has_spread and answers_to(interviews, at) > 0 {
       pairs_in(sample.observe(interviews, at)) >= 20
+        and interviews.count(each => sample.is_paired(each, interviews, at)) >= 20
     }
   }
 
