@@ -52,8 +52,8 @@ None.
 - Homophily counts only pairs in which both people answered. An excluded recruiter's own recruiter
   doesn't stand in for them.
 - A group is one answer. Several answers that only mix with one another don't count as closed.
-- A null homophily index raises no concern, since everyone gives the same answer to a screening
-  question. The verdict's thresholds are those in README.md.
+- A null homophily index raises no concern by itself, since everyone gives the same answer to a
+  screening question. The verdict's thresholds are those in README.md.
 - In a plan, someone who has had a code withdrawn or replaced comes last in their tree. Ties go to
   the earlier seed, and to the newer respondent.
 - Each question has one answer from fixed choices, and may be skipped. Neither questions nor

@@ -1,5 +1,8 @@
 # Reviews
 
+The owner has since settled gaps 1, 2, 6, 10 and 11, the skipped answers in 3, and the mistyped id
+in 7. README.md and NOTES.md have those rules. The other gaps stay as they are.
+
 ## 2027-01-09, at ec4d7da
 
 **No bug found.** All of this was tried on the built server, with Postgres 15:

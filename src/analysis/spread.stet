@@ -147,6 +147,7 @@ pub fn judge(questions: [Question], interviews: [Interview], max_tree_percent: P
   weighting = weights.assign(interviews)
   findings = List.filled_by(questions.size, at => examine(questions[at], at, interviews, weighting))
 
+  // The findings show what the claims above rule out.
   prove if weighting is some(found) {
     every at in 0..questions.size {
       every seed_id: Int {
@@ -181,6 +182,7 @@ pub fn judge(questions: [Question], interviews: [Interview], max_tree_percent: P
     :few_pairs => counted.any(finding => finding.pairs < min_pairs)
   })
 
+  // This holds even of a question that wasn't counted, since it has no answers.
   prove every at in 0..questions.size {
     if concerns.is_empty() {
       findings[at].weighted_dominant_seed_id is none and findings[at].closed_choices.is_empty()
