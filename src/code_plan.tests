@@ -1,7 +1,7 @@
 import keys
 import server/scenarios
 import ./quota { Limits }
-import ./scenes { Study, new_study, roomy, study_of_chains, with_server }
+import ./scenes { Study, new_study, roomy, study_of, with_server }
 
 with scenarios, Keys, keys.KeyChecks = scenes.test_keys()
 
@@ -45,7 +45,7 @@ test "a plan can be followed to the end, and then nobody can have another code" 
 
 test "excluded people count in a tree's turn for codes, but not in its room" {
   with_server(() => {
-    study = study_of_chains([(4, "T".repeat(10))])
+    study = study_of(["4*" + "T".repeat(10)])
     for id in 1..=8 { expect study.exclude(id).status() == 204 }
     expect planned(study, "?count=4") == [(10, 1), (20, 1), (30, 1), (40, 1)]
 

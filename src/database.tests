@@ -110,7 +110,7 @@ test "the database keeps a response in its study, and its answers and questions 
 
 test "the database keeps a network size as it was given, and none for an excluded respondent" {
   with_server(() => {
-    _ = new_study().post("/seeds", `{"answers":{},"network_size":25}`)
+    _ = new_study().seed("X25")
     expect outcome("update respondent set network_size = 26")
       .contains("only_exclusion_changes_respondent")
     expect outcome("update respondent set excluded_because = 'x', answers = null")

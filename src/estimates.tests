@@ -1,54 +1,11 @@
 // The weighted estimate and its part in the verdict, through the server.
-import json
 import keys
 import server/scenarios { Reply }
-import ./questionnaire { Question }
-import ./quota { Limits }
-import ./scenes { Study, new_study, with_server }
+import ./scenes { Study, is_conflict, study_of, with_server }
 
 with scenarios, Keys, keys.KeyChecks = scenes.test_keys()
 
-// "T20" answers tacos and knows 20 people. "C" answers curry and gives no size. "X" skips the
-// question.
-fn interview(person: Str, code: Str? = none) -> Text {
-  var answers = Map<Text, Text>()
-  if person[0] != 'X' {
-    answers["food"] = if person[0] == 'T' { "tacos" } else { "curry" }
-  }
-
-  var body = json.object().put("answers", answers)
-  if person[1..].to_int() is some(size) { body = body.put("network_size", size) }
-  if code is some(given) { body = body.put("code", given) }
-  body.finish()
-}
-
-fn add_recruit(study: Study, recruiter: Int, person: Str) -> Int {
-  study.post("/respondents", interview(person, study.code_for(recruiter))).int_at("id")
-}
-
-// A chain such as "T20 C10" is a seed, and then one recruit after another.
-fn add_chain(study: Study, chain: Str) {
-  people = chain.words().list()
-  var last = study.post("/seeds", interview(people[0])).int_at("id")
-  for person in people[1..] { last = add_recruit(study, last, person) }
-}
-
-fn study_of(chains: [Str]) -> Study {
-  study = new_study(
-    Limits { planned_size: 300, max_tree_percent: 30, codes_per_respondent: 3, code_budget: 600 },
-    questions: [Question { key: "food", prompt: "Food?", choices: ["tacos", "curry"] }],
-  )
-
-  for chain in chains { add_chain(study, chain) }
-  study
-}
-
 fn estimate_of(study: Study) -> Reply { study.get("/questions/food/estimate") }
-
-fn expect_no_sizes(study: Study) {
-  found = estimate_of(study)
-  expect found.status() == 409 and found.text_at("code") == "no_network_sizes"
-}
 
 // Returns this field of each of the estimate's trees.
 fn of_each_tree(found: Reply, field: Str) -> Text {
@@ -93,7 +50,7 @@ test "missing and small sizes follow the median, which moves with an exclusion" 
 test "a recruiter knows at least those of their recruits who are still in the sample" {
   with_server(() => {
     study = study_of(["T1"])
-    for _ in 0..3 { _ = add_recruit(study, 1, "C2") }
+    for _ in 0..3 { _ = study.recruit(1, "C2") }
     found = estimate_of(study)
     expect found.json_at("shares") == "[0.1818,0.8182]" and found.int_at("dominant_seed_id") == 1
     expect found.json_at("trees")
@@ -143,9 +100,9 @@ test "an estimate needs no answers, but does need a size from someone in the sam
     expect found.json_at("counts") == "[0,0]" and found.json_at("trees") == "[]"
     for field in ["shares", "margins", "dominant_seed_id"] { expect found.json_at(field) == "null" }
 
-    add_chain(study, "T")
+    _ = study.seed("T")
     expect study.exclude(1).status() == 204
-    expect_no_sizes(study)
+    expect is_conflict(estimate_of(study), "no_network_sizes")
   })
 }
 
@@ -153,10 +110,10 @@ test "an estimate is for analysts and not interviewers, and its question has to 
   with_server(() => {
     study = study_of([])
     (ivy, ana) = (study.hire("ivy", :interviewer).client, study.hire("ana", :analyst).client)
-    expect_no_sizes(study)
+    expect is_conflict(estimate_of(study), "no_network_sizes")
     expect ana.get("{study.path}/questions/age/estimate").status() == 404
 
-    add_chain(study, "T5")
+    _ = study.seed("T5")
     expect ana.get("{study.path}/questions/age/estimate").status() == 404
     expect ana.get("{study.path}/questions/food/estimate").status() == 200
     expect ivy.get("{study.path}/questions/food/estimate").status() == 403
@@ -167,17 +124,11 @@ test "an estimate is for analysts and not interviewers, and its question has to 
 
 // One chain of taco sellers, who all give `first_size`, and 19 mixed ones, who give `other_size`.
 fn twenty_chains(first_size: Str, other_size: Str) -> Study {
-  study = study_of([])
-  for (copies, foods, size) in [
-    (1, "TTTTTTTT", first_size),
-    (9, "TTCCTTCC", other_size),
-    (10, "CCTTCCTT", other_size),
-  ] {
-    chain = foods.char_list().map(food => "{food}{size}").join(" ")
-    for _ in 0..copies { add_chain(study, chain) }
-  }
-
-  study
+  study_of([
+    "T{first_size}".repeat(8),
+    "9*" + "T{other_size} T{other_size} C{other_size} C{other_size}".repeat(2),
+    "10*" + "C{other_size} C{other_size} T{other_size} T{other_size}".repeat(2),
+  ])
 }
 
 fn expect_verdict(study: Study, weighted_dominant_seed_id: Str, concerns: Str) {
@@ -211,7 +162,7 @@ test "a tree that only dominates by weight holds a survey back" {
 test "a survey with no network sizes has no estimate, and can still have spread" {
   with_server(() => {
     study = twenty_chains("", "")
-    expect_no_sizes(study)
+    expect is_conflict(estimate_of(study), "no_network_sizes")
     expect_verdict(study, "null", "[]")
   })
 }

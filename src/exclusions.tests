@@ -3,19 +3,15 @@ import keys
 import sql
 import tasks
 import server/db { Schema }
-import server/scenarios { Reply }
+import server/scenarios
 import server/test_db
 import ./database { Migrations }
 import ./main
-import ./scenes { Study, new_study, typical, with_server }
+import ./scenes { Study, is_conflict, new_study, typical, with_server }
 
 with scenarios, Keys, keys.KeyChecks = scenes.test_keys()
 
 fn status_of(study: Study, code: Str) -> Text { study.get("/codes/{code}").text_at("status") }
-
-fn is_conflict(reply: Reply, reason: Str) -> Bool {
-  reply.status() == 409 and reply.text_at("code") == reason
-}
 
 // The first tree's open codes and room, and the study's codes left.
 fn counts(study: Study) -> [Int; 3] {

@@ -10,7 +10,7 @@ import ./model { Code, Forest, Model, Outcome, Plan, Response, Step }
 import ./questionnaire { Answers, NetworkSize }
 import ./quota { Limits }
 import ./respondents { Place }
-import ./scenes { Study, new_study, with_server }
+import ./scenes { Study, interview, new_study, with_server }
 
 with scenarios, Keys, keys.KeyChecks = scenes.test_keys()
 
@@ -76,20 +76,17 @@ fn new_twin(name: Str, limits: Limits) -> Twin {
   Twin { study: new_study(limits, name, mixed_questions), model: Model { limits } }
 }
 
-fn worded(answers: Answers) -> Map<Text, Text> {
-  var words = Map<Text, Text>()
+fn worded(answers: Answers) -> List<(Text, Text)> {
+  var words = List<(Text, Text)>()
   for at, question in mixed_questions {
-    if answers[at] is some(choice) { words[question.key] = question.choices[choice] }
+    if answers[at] is some(choice) { words.push((question.key, question.choices[choice])) }
   }
 
   words
 }
 
 fn body_of(response: Response, code: Str? = none) -> Text {
-  body = json.object()
-    .put("answers", worded(response.answers))
-    .put("network_size", response.network_size)
-  if code is some(given) { body.put("code", given).finish() } else { body.finish() }
+  interview(worded(response.answers), json.encode(response.network_size), code)
 }
 
 fn Twin.send(self, step: Step) -> Reply {
@@ -97,7 +94,7 @@ fn Twin.send(self, step: Step) -> Reply {
     :seed(response) => @study.post("/seeds", body_of(response))
     :issue(holder, count) => @study.issue(holder, count)
     :admit(code, response) => @study.post("/respondents", body_of(response, @codes[code]))
-    :admit_with_bad_answer(code) => @study.admit(@codes[code], "soup")
+    :admit_with_bad_answer(code) => @study.admit(@codes[code], "S")
     :withdraw(code) => @study.withdraw(@codes[code])
     :replace(code) => @study.replace(@codes[code])
     :exclude(id) => @study.exclude(id)
@@ -141,7 +138,7 @@ fn Twin.check_records(self) {
     place = @model.place_of(person.id)
     expect json.decode<Place>(listed.json_at("items.{at}")) == place
     expect listed.json_at("items.{at}.answers")
-      == json.encode(person.response.map(given => worded(given.answers)))
+      == json.encode(person.response.map(given => Map.of_pairs(worded(given.answers))))
     expect listed.json_at("items.{at}.network_size") == json.encode(person.response?.network_size)
     if person.recruiter_id is none {
       outline = @study.get("/trees/{person.id}").json_at("respondents")

@@ -1,18 +1,17 @@
 // These tests find each route by themselves, including any that's added later.
-import json
 import keys
 import server/access_test { Customer }
 import server/request_search { Seed }
 import server/scenarios
 import ./questionnaire { Question }
-import ./scenes { Study, with_server }
+import ./scenes { Study, interview, with_server }
 
 with scenarios, Keys, keys.KeyChecks = scenes.test_keys()
 
 fn set_up_study(name: Str) -> Customer {
   // A leak is recognized by the name, so the reports have to show it.
   named = Question { key: name, prompt: "Who?", choices: ["{name} one", "{name} two"] }
-  answers = Map.of_pairs([("food", "curry"), (copy name, "{name} one")])
+  answers: List<(Text, Text)> = [("food", "curry"), (name, "{name} one")]
 
   // The founder is the one who leaves. Anyone else would be hired again when the set-up is
   // replayed.
@@ -22,12 +21,8 @@ fn set_up_study(name: Str) -> Customer {
   interviewer = study.hire("{name} interviewer", :interviewer).client
   analyst = study.hire("{name} analyst", :analyst).client
 
-  seed = study.post(
-    "/seeds",
-    json.object().put("answers", answers).put("network_size", 12).finish(),
-  ).int_at("id")
-  recruit = json.object().put("code", study.code_for(seed)).put("answers", answers).finish()
-  _ = study.post("/respondents", recruit)
+  seed = study.post("/seeds", interview(answers, network_size: "12")).int_at("id")
+  _ = study.post("/respondents", interview(answers, code: study.code_for(seed)))
   _ = study.exclude(study.recruit(seed))
   _ = study.withdraw(study.code_for(study.seed()))
   _ = study.get("/codes/{study.code_for(seed)}")

@@ -3,13 +3,9 @@
 import keys
 import server/scenarios
 import server/two_worlds
-import ./scenes { new_study, with_server }
+import ./scenes { interview, new_study, with_server }
 
 with scenarios, Keys, keys.KeyChecks = scenes.test_keys()
-
-fn interview(code: Str) -> Text { `{"code":"CODE","answers":{}}`.replace("CODE", code) }
-
-const with_size: Str = `{"code":"CODE","answers":{"food":"tacos"},"network_size":40}`
 
 // The recruit's answer and their network size both differ between the two scenes.
 test "an interviewer can't tell what someone else's respondent answered" {
@@ -17,17 +13,17 @@ test "an interviewer can't tell what someone else's respondent answered" {
   two_worlds.run(with_server, worlds => {
     study = new_study()
     ivy = study.hire("ivy", :interviewer).client
-    code = study.code_for(study.seed("tacos"))
+    code = study.code_for(study.seed("T"))
     _ = worlds.secretly_either(
       owner: study.researcher.client,
       outsiders: [ivy],
-      () => study.post("/respondents", with_size.replace("CODE", code)),
-      () => study.admit(code, "curry"),
+      () => study.admit(code, "T40"),
+      () => study.admit(code, "C"),
     )
 
     // The interviewer tries that code again, and recruits someone from its respondent.
-    _ = ivy.post("{study.path}/respondents", interview(code))
-    _ = ivy.post("{study.path}/respondents", interview(study.code_for(2)))
+    _ = ivy.post("{study.path}/respondents", interview(code: code))
+    _ = ivy.post("{study.path}/respondents", interview(code: study.code_for(2)))
     worlds.also_get(["homophily", "generations", "influence", "estimate"].map(report => {
       "{study.path}/questions/food/{report}"
     }))

@@ -4,7 +4,7 @@ import keys
 import tasks
 import server/scenarios { Reply, TestClient }
 import ./codes { Invitation, Status }
-import ./scenes { Study, new_study, typical, with_server }
+import ./scenes { Study, is_conflict, new_study, typical, with_server }
 
 with scenarios, Keys, keys.KeyChecks = scenes.test_keys()
 
@@ -22,10 +22,6 @@ fn replace_as(client: TestClient, study: Study, code: Str) -> Reply {
 fn new_code(reply: Reply) -> Text {
   expect reply.status() == 201
   reply.text_at("code")
-}
-
-fn is_conflict(reply: Reply, reason: Str) -> Bool {
-  reply.status() == 409 and reply.text_at("code") == reason
 }
 
 fn statuses(study: Study, query: Str = "") -> Map<Text, Status> {

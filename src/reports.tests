@@ -2,17 +2,17 @@ import keys
 import server/scenarios
 import ./questionnaire { Question }
 import ./quota { Limits }
-import ./scenes { Study, food_question, new_study, roomy, study_of_chains, with_server }
+import ./scenes { Study, food_question, interview, new_study, roomy, study_of, with_server }
 
 with scenarios, Keys, keys.KeyChecks = scenes.test_keys()
 
 test "an excluded respondent is in no pair, and their recruiter doesn't stand in for them" {
   with_server(() => {
     study = new_study()
-    seed = study.seed("tacos")
-    fake = study.recruit(seed, "curry")
-    _ = study.recruit(study.recruit(fake, "curry"), "tacos")
-    _ = study.recruit(seed, "tacos")
+    seed = study.seed("T")
+    fake = study.recruit(seed, "C")
+    _ = study.recruit(study.recruit(fake, "C"), "T")
+    _ = study.recruit(seed, "T")
 
     before = study.get("/questions/food/homophily")
     expect before.json_at("groups.0.recruited") == "[1,1]"
@@ -37,8 +37,8 @@ test "a question that everyone skipped has no pairs, and an unknown one isn't fo
 test "an excluded response leaves its generation, and its recruits stay in theirs" {
   with_server(() => {
     study = new_study()
-    fake = study.recruit(study.seed("tacos"), "tacos")
-    _ = study.recruit(fake, "curry")
+    fake = study.recruit(study.seed("T"), "T")
+    _ = study.recruit(fake, "C")
     _ = study.exclude(fake)
 
     trend = study.get("/questions/food/generations")
@@ -50,9 +50,9 @@ test "an excluded response leaves its generation, and its recruits stay in their
 test "an excluded seed still names the tree that dominates" {
   with_server(() => {
     study = new_study()
-    _ = study.seed("tacos")
-    fake = study.seed("tacos")
-    _ = study.recruit(study.recruit(fake, "curry"), "curry")
+    _ = study.seed("T")
+    fake = study.seed("T")
+    _ = study.recruit(study.recruit(fake, "C"), "C")
     _ = study.exclude(fake)
 
     found = study.get("/questions/food/influence")
@@ -65,14 +65,7 @@ test "a survey has spread once its chains are long, and its trees agree" {
     study = new_study()
     expect study.get("/spread").json_at("has_spread") == "false"
 
-    for _ in 0..2 {
-      var last = study.post("/seeds", `{"answers":{"food":"tacos","permit":"yes"}}`).int_at("id")
-      for _ in 0..11 {
-        body = `{"code":"CODE","answers":{"food":"tacos","permit":"yes"}}`
-        last = study.post("/respondents", body.replace("CODE", study.code_for(last))).int_at("id")
-      }
-    }
-
+    study.add_chains(["2*" + "T".repeat(12)], also: [("permit", "yes")])
     expect study.get("/spread").json_at("has_spread") == "true"
     _ = study.exclude(24)
     expect study.get("/spread").json_at("concerns") == `["dominated"]`
@@ -103,11 +96,9 @@ test "a tree is oversized by the study's own limit, as it stands now" {
 
 // ## Closed groups
 
-fn study_of(chains: [(Int, Str)]) -> Study {
-  study_of_chains(chains, [
-    Question { key: "food", prompt: "Food?", choices: ["tacos", "curry", "pizza"] },
-  ])
-}
+const three_foods: List<Question> = [
+  Question { key: "food", prompt: "Food?", choices: ["tacos", "curry", "pizza"] },
+]
 
 fn expect_verdict(study: Study, closed_choices: Str, concerns: Str) {
   found = study.get("/spread")
@@ -118,7 +109,7 @@ fn expect_verdict(study: Study, closed_choices: Str, concerns: Str) {
 
 test "a group that keeps to itself holds a survey back, though everyone else mixes" {
   with_server(() => {
-    study = study_of([(4, "TTTTTTTTT"), (8, "CCPPCCPPC"), (8, "PPCCPPCCP")])
+    study = study_of(["4*TTTTTTTTT", "8*CCPPCCPPC", "8*PPCCPPCCP"], three_foods)
     report = study.get("/questions/food/homophily")
     expect report.json_at("overall.index") == "0.3750"
     expect report.int_at("groups.0.likeness.pairs") == 32
@@ -129,7 +120,7 @@ test "a group that keeps to itself holds a survey back, though everyone else mix
 
 test "a group is closed once chance would have brought it ten others, until an exclusion" {
   with_server(() => {
-    study = study_of([(1, "TTTTTTTTTTTTT"), (5, "CCPPCCPPCCPPC")])
+    study = study_of(["TTTTTTTTTTTTT", "5*CCPPCCPPCCPPC"], three_foods)
     expect_verdict(study, `["tacos"]`, `["unsettled","dominated","closed_groups"]`)
 
     expect study.exclude(13).status() == 204
@@ -139,7 +130,7 @@ test "a group is closed once chance would have brought it ten others, until an e
 
 test "a group whose index is exactly 0.7 isn't closed" {
   with_server(() => {
-    study = study_of([(16, "TT"), (4, "TC"), (4, "CT"), (18, "CP"), (18, "PC")])
+    study = study_of(["16*TT", "4*TC", "4*CT", "18*CP", "18*PC"], three_foods)
     expect study.get("/questions/food/homophily").json_at("groups.0.likeness.index") == "0.7000"
     expect_verdict(study, "[]", `["near_seeds"]`)
   })
@@ -147,7 +138,7 @@ test "a group whose index is exactly 0.7 isn't closed" {
 
 test "a group whose index is over 0.7 is closed, though a few invitations cross" {
   with_server(() => {
-    study = study_of([(17, "TT"), (3, "TC"), (3, "CT"), (19, "CP"), (18, "PC")])
+    study = study_of(["17*TT", "3*TC", "3*CT", "19*CP", "18*PC"], three_foods)
     expect study.get("/questions/food/homophily").json_at("groups.0.likeness.index") == "0.7750"
     expect_verdict(study, `["tacos"]`, `["near_seeds","closed_groups"]`)
   })
@@ -155,7 +146,7 @@ test "a group whose index is over 0.7 is closed, though a few invitations cross"
 
 test "a group isn't closed just for missing a rare answer" {
   with_server(() => {
-    study = study_of([(40, "CC"), (1, "TT"), (2, "TC")])
+    study = study_of(["40*CC", "TT", "2*TC"], three_foods)
     expect study.get("/questions/food/homophily").json_at("groups.1.likeness.index") == "1.0000"
     expect_verdict(study, "[]", `["near_seeds"]`)
   })
@@ -163,14 +154,14 @@ test "a group isn't closed just for missing a rare answer" {
 
 test "closed choices come in the question's order, and raise one concern" {
   with_server(() => {
-    study = study_of([(1, "P".repeat(21)), (1, "T".repeat(21))])
+    study = study_of(["P".repeat(21), "T".repeat(21)], three_foods)
     expect_verdict(study, `["tacos","pizza"]`, `["oversized_tree","dominated","closed_groups"]`)
   })
 }
 
 test "the overall index raises the concern, even if each group is too small to be closed" {
   with_server(() => {
-    study = study_of([(1, "TTT"), (1, "CCC")])
+    study = study_of(["TTT", "CCC"], three_foods)
     concerns = `["near_seeds","oversized_tree","dominated","closed_groups","few_pairs"]`
     expect_verdict(study, "[]", concerns)
   })
@@ -178,7 +169,7 @@ test "the overall index raises the concern, even if each group is too small to b
 
 test "a survey in which everyone gives the same answer can still have spread" {
   with_server(() => {
-    study = study_of([(20, "TTTTTTTTT")])
+    study = study_of(["20*TTTTTTTTT"], three_foods)
     expect study.get("/questions/food/homophily").json_at("groups.0.likeness.index") == "null"
     expect_verdict(study, "[]", "[]")
   })
@@ -194,12 +185,12 @@ fn answered_and_pairs(study: Study, at: Int = 0) -> (Int, Int) {
 test "closed chains haven't spread when every second person is excluded, or skips the question" {
   set_time_limit(2m)
   with_server(() => {
-    excluded = study_of_chains([(10, "T".repeat(12)), (10, "C".repeat(12))])
+    excluded = study_of(["10*" + "T".repeat(12), "10*" + "C".repeat(12)])
     expect_verdict(excluded, `["tacos","curry"]`, `["closed_groups"]`)
     expect answered_and_pairs(excluded) == (240, 220)
     for id in 2..=240 by 2 { expect excluded.exclude(id).status() == 204 }
 
-    skipped = study_of_chains([(10, "T-".repeat(6)), (10, "C-".repeat(6))])
+    skipped = study_of(["10*" + "TX".repeat(6), "10*" + "CX".repeat(6)])
     for study in [excluded, skipped] {
       expect_verdict(study, "[]", `["few_pairs"]`)
       expect answered_and_pairs(study) == (120, 0)
@@ -210,11 +201,11 @@ test "closed chains haven't spread when every second person is excluded, or skip
 
 test "20 pairs are enough, and 19 are too few" {
   with_server(() => {
-    enough = study_of_chains([(2, "TCTCTC"), (2, "CTCTCT")])
+    enough = study_of(["2*TCTCTC", "2*CTCTCT"])
     expect answered_and_pairs(enough) == (24, 20)
     expect_verdict(enough, "[]", "[]")
 
-    too_few = study_of_chains([(2, "TCTCTC"), (1, "CTCTCT"), (1, "CTCTC-")])
+    too_few = study_of(["2*TCTCTC", "CTCTCT", "CTCTCX"])
     expect answered_and_pairs(too_few) == (23, 19)
     expect_verdict(too_few, "[]", `["few_pairs"]`)
   })
@@ -229,13 +220,13 @@ const with_van: List<Question> = [
 
 test "a question holds a survey back only while someone in the sample has answered it" {
   with_server(() => {
-    study = study_of_chains([(2, "TC".repeat(6)), (2, "CT".repeat(6))], with_van)
+    study = study_of(["2*" + "TC".repeat(6), "2*" + "CT".repeat(6)], with_van)
     expect_verdict(study, "[]", "[]")
     found = study.get("/spread")
     expect found.text_at("questions.1.key") == "van" and answered_and_pairs(study, 1) == (0, 0)
     expect found.json_at("questions.1.settled_at") == "null"
 
-    fifth = study.post("/seeds", `{"answers":{"van":"yes"}}`).int_at("id")
+    fifth = study.post("/seeds", interview([("van", "yes")])).int_at("id")
     expect_verdict(study, "[]", `["unsettled","dominated","few_pairs"]`)
     expect study.exclude(fifth).status() == 204
     expect_verdict(study, "[]", "[]")
@@ -244,8 +235,8 @@ test "a question holds a survey back only while someone in the sample has answer
 
 test "if nobody answered any question, they all count" {
   with_server(() => {
-    skipped = study_of_chains([(4, "-".repeat(12))], with_van)
+    skipped = study_of(["4*" + "X".repeat(12)], with_van)
     expect_verdict(skipped, "[]", `["unsettled","few_pairs"]`)
-    expect_verdict(study_of_chains([], with_van), "[]", `["near_seeds","unsettled","few_pairs"]`)
+    expect_verdict(study_of([], with_van), "[]", `["near_seeds","unsettled","few_pairs"]`)
   })
 }

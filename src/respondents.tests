@@ -3,7 +3,7 @@ import tasks
 import server/scenarios
 import server/test_db
 import ./quota { Limits }
-import ./scenes { roomy, new_study, with_server }
+import ./scenes { interview, new_study, roomy, with_server }
 
 with scenarios, Keys, keys.KeyChecks = scenes.test_keys()
 
@@ -64,7 +64,7 @@ test "a code is good only in its own study, and a bad answer doesn't use it up" 
     study = new_study()
     code = study.code_for(study.seed())
     expect new_study(name: "ray").admit(code).text_at("code") == "unknown_code"
-    expect study.admit(code, "soup").status() == 400
+    expect study.admit(code, "S").status() == 400
     expect study.admit(code).status() == 201
   })
 }
@@ -75,7 +75,7 @@ test "whatever fails during an interview, a retry records it once" {
     study = new_study()
     code = study.code_for(study.seed())
     client = study.researcher.client.with_header("idempotency-key", "k")
-    body = `{"code":"CODE","answers":{}}`.replace("CODE", code)
+    body = interview(code: code)
     _ = simulate(() => client.post("{study.path}/respondents", body))
     expect client.post("{study.path}/respondents", body).int_at("id") == 2
     expect study.get("/respondents").int_at("items.size") == 2
@@ -85,7 +85,7 @@ test "whatever fails during an interview, a retry records it once" {
 test "an exclusion erases the answers, and keeps the recruits' ancestry" {
   with_server(() => {
     study = new_study()
-    fake = study.recruit(study.seed(), "curry")
+    fake = study.recruit(study.seed(), "C")
     (child, unused) = (study.recruit(fake), study.code_for(fake))
     before = study.get("/respondents/{child}").body
     expect study.exclude(fake).status() == 204
@@ -106,7 +106,7 @@ test "a late retry of an interview doesn't bring excluded answers back" {
   with_server(() => {
     study = new_study()
     client = study.researcher.client.with_header("idempotency-key", "k")
-    (path, body) = ("{study.path}/seeds", `{"answers":{"food":"curry"}}`)
+    (path, body) = ("{study.path}/seeds", interview([("food", "curry")]))
     first = client.post(path, body)
     _ = study.exclude(first.int_at("id"))
 
@@ -142,22 +142,17 @@ test "false responses elsewhere stop raising a tree's limit once they're exclude
 
 // ## Network sizes
 
-// `size` is JSON, and needn't be a good one.
-fn with_size(size: Str, code: Str? = none) -> Text {
-  fields = if code is some(given) { `"code":"CODE",`.replace("CODE", given) } else { "" }
-  `{FIELDS"answers":{},"network_size":SIZE}`.replace("SIZE", size).replace("FIELDS", fields)
-}
-
 test "an analyst sees a network size, and the interviewer who recorded it doesn't" {
   with_server(() => {
     study = new_study()
     (ivy, ana) = (study.hire("ivy", :interviewer).client, study.hire("ana", :analyst).client)
-    expect ivy.post("{study.path}/seeds", with_size("0")).body
+    expect ivy.post("{study.path}/seeds", interview(network_size: "0")).body
       == `{"id":1,"seed_id":1,"recruiter_id":null,"generation":0}`
-    expect ivy.post("{study.path}/respondents", with_size("25", study.code_for(1))).body
+    recruit = interview(network_size: "25", code: study.code_for(1))
+    expect ivy.post("{study.path}/respondents", recruit).body
       == `{"id":2,"seed_id":1,"recruiter_id":1,"generation":1}`
-    _ = study.post("/seeds", with_size("null"))
-    _ = study.post("/respondents", with_size("null", study.code_for(1)))
+    _ = study.post("/seeds", interview(network_size: "null"))
+    _ = study.post("/respondents", interview(network_size: "null", code: study.code_for(1)))
     _ = study.recruit(study.seed())
 
     listed = ana.get("{study.path}/respondents")
@@ -173,11 +168,11 @@ test "a network size is a whole number up to 10,000, and a bad one doesn't use u
     study = new_study()
     code = study.code_for(study.seed())
     for bad in ["-1", "10001", "2.5", `"7"`, `""`, "true", "[7]", "18446744073709551623"] {
-      expect study.post("/respondents", with_size(bad, code)).status() == 400
-      expect study.post("/seeds", with_size(bad)).status() == 400
+      expect study.post("/respondents", interview(network_size: bad, code: code)).status() == 400
+      expect study.post("/seeds", interview(network_size: bad)).status() == 400
     }
 
-    expect study.post("/respondents", with_size("10000", code)).int_at("id") == 2
+    expect study.admit(code, "X10000").int_at("id") == 2
     expect study.get("/respondents/2").int_at("network_size") == 10_000
   })
 }
@@ -186,9 +181,9 @@ test "an exclusion erases the network size, and a late retry doesn't bring it ba
   with_server(() => {
     study = new_study()
     client = study.researcher.client.with_header("idempotency-key", "k")
-    first = client.post("{study.path}/seeds", with_size("25"))
+    first = client.post("{study.path}/seeds", interview(network_size: "25"))
     expect study.exclude(1).status() == 204
-    expect client.post("{study.path}/seeds", with_size("25")).body == first.body
+    expect client.post("{study.path}/seeds", interview(network_size: "25")).body == first.body
 
     expect study.get("/respondents/1").json_at("network_size") == "null"
     expect test_db.rows("select network_size from respondent") == [[none]]

@@ -10,6 +10,8 @@ import ./main
 import ./questionnaire { Question }
 import ./quota { Limits }
 
+// ## The server and its accounts
+
 const admin_token: Str = "the operator's token for tests"
 
 // The test database accepts any client, so its password is empty.
@@ -32,6 +34,8 @@ pub fn add_account(name: Str) -> Account {
   token = operator().post("/accounts/{id}/token", "").text_at("token")
   Account { id, client: with_token(name, token) }
 }
+
+// ## Studies
 
 // Loose enough that only the limit a test changes gets in its way.
 pub const roomy = Limits {
@@ -103,12 +107,102 @@ pub fn Study.hire(self, name: Str, role: Role) -> Account {
   account
 }
 
-// Records a seed, and returns their id.
-pub fn Study.seed(self, food: Str = "tacos") -> Int {
-  @post("/seeds", json.object().put("answers", sells(food)).finish()).int_at("id")
+// ## Interviews
+// A *person* is written as the initial of what they sell, and then their network size if they give
+// one. So "T" sells tacos, and "C20" sells curry and knows 20 people. "X" skips the question.
+
+fn answers_of(person: Str) -> List<(Text, Text)> {
+  match person[0] {
+    'T' => [("food", "tacos")]
+    'C' => [("food", "curry")]
+    'P' => [("food", "pizza")]
+    'S' => [("food", "soup")]  // No study has this choice, so it's refused.
+    'X' => []
+    else => panic("that's no food's initial")
+  }
 }
 
-fn sells(food: Str) -> Map<Text, Text> { Map.of_pairs([("food", copy food)]) }
+fn size_of(person: Str) -> Str? {
+  if person.size > 1 { person[1..] } else { none }
+}
+
+// The body of an interview, for a test that sends its own request. A seed has no `code`. Each
+// answer is a question's key and a choice. `network_size` is JSON, and needn't be a good one.
+pub fn interview(
+  answers: [(Text, Text)] = [],
+  network_size: Str? = none,
+  code: Str? = none,
+) -> Text {
+  var body = json.object().put("answers", Map.of_pairs(answers))
+  if network_size is some(size) { body = body.raw("network_size", size) }
+  if code is some(given) { body = body.put("code", given) }
+  body.finish()
+}
+
+// Records a seed, and returns their id.
+pub fn Study.seed(self, person: Str = "T") -> Int {
+  @post("/seeds", interview(answers_of(person), size_of(person))).int_at("id")
+}
+
+pub fn Study.admit(self, code: Str, person: Str = "T") -> Reply {
+  @post("/respondents", interview(answers_of(person), size_of(person), code))
+}
+
+// Has `recruiter` bring someone in, and returns their id.
+pub fn Study.recruit(self, recruiter: Int, person: Str = "T") -> Int {
+  @admit(@code_for(recruiter), person).int_at("id")
+}
+
+pub fn Study.exclude(self, id: Int) -> Reply {
+  @post("/respondents/{id}/exclusion", `{"reason":"has no truck"}`)
+}
+
+// ## Chains
+// A *chain* is a seed and then one recruit after another, as in "TCX". Spaces make no difference,
+// so they can set sizes apart, as in "T20 C10 X". To record four chains alike, write "4*TCX".
+
+fn people_in(chain: Str) -> List<Text> {
+  var people = List<Text>()
+  for byte in chain.bytes {
+    if byte.is_letter() { people.push("") }
+    if byte != ' ' { people[people.size - 1].push_char(Char(byte)) }
+  }
+
+  people
+}
+
+expect people_in("TC X40T5") == ["T", "C", "X40", "T5"]
+
+// Everyone also gives the answers in `also`.
+pub fn Study.add_chains(self, chains: [Str], also: [(Text, Text)] = []) {
+  for written in chains {
+    (copies, chain) = match written.cut('*') {
+      (count, some(rest)) => (count.to_int() else panic("that's no number of copies"), rest)
+      (whole, none) => (1, whole)
+    }
+
+    for _ in 0..copies {
+      var last: Int? = none
+      for person in people_in(chain) {
+        (path, code) = match last {
+          none => ("/seeds", none)
+          some(id) => ("/respondents", some(@code_for(id)))
+        }
+
+        last = @post(path, interview(answers_of(person) + also, size_of(person), code)).int_at("id")
+      }
+    }
+  }
+}
+
+// A study with the `typical` limits, in which these chains have been recorded one after another.
+pub fn study_of(chains: [Str], questions: [Question] = [food_question]) -> Study {
+  study = new_study(typical, questions: questions)
+  study.add_chains(chains)
+  study
+}
+
+// ## Codes
 
 pub fn Study.issue(self, holder: Int, count: Int) -> Reply {
   @post("/respondents/{holder}/codes", json.object().put("count", count).finish())
@@ -116,53 +210,14 @@ pub fn Study.issue(self, holder: Int, count: Int) -> Reply {
 
 pub fn Study.code_for(self, holder: Int) -> Text { @issue(holder, 1).text_at("codes.0") }
 
-pub fn Study.admit(self, code: Str, food: Str = "tacos") -> Reply {
-  @post("/respondents", json.object().put("code", code).put("answers", sells(food)).finish())
-}
-
-// Has `recruiter` bring someone in, and returns their id.
-pub fn Study.recruit(self, recruiter: Int, food: Str = "tacos") -> Int {
-  @admit(@code_for(recruiter), food).int_at("id")
-}
-
-fn answers_for(initial: u8) -> Map<Text, Text> {
-  match initial {
-    'T' => sells("tacos")
-    'C' => sells("curry")
-    'P' => sells("pizza")
-    '-' => Map()
-    else => panic("that's no food's initial")
-  }
-}
-
-// Records so many copies of each chain. "TC-" is a seed who sells tacos, their recruit who sells
-// curry, and that person's recruit, who skips the question.
-pub fn study_of_chains(chains: [(Int, Str)], questions: [Question] = [food_question]) -> Study {
-  study = new_study(typical, questions: questions)
-  for (copies, chain) in chains {
-    for _ in 0..copies {
-      var last: Int? = none
-      for initial in chain.bytes {
-        body = json.object().put("answers", answers_for(initial))
-        reply = match last {
-          none => study.post("/seeds", body.finish())
-          some(id) => study.post("/respondents", body.put("code", study.code_for(id)).finish())
-        }
-
-        last = reply.int_at("id")
-      }
-    }
-  }
-
-  study
-}
-
 pub fn Study.withdraw(self, code: Str) -> Reply {
   @researcher.client.delete("{@path}/codes/{code}")
 }
 
 pub fn Study.replace(self, code: Str) -> Reply { @post("/codes/{code}/replacement", `{}`) }
 
-pub fn Study.exclude(self, id: Int) -> Reply {
-  @post("/respondents/{id}/exclusion", `{"reason":"has no truck"}`)
+// ## Replies
+
+pub fn is_conflict(reply: Reply, reason: Str) -> Bool {
+  reply.status() == 409 and reply.text_at("code") == reason
 }
