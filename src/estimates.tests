@@ -1,11 +1,9 @@
-// The weighted estimate and its part in the verdict, through the server.
+// The weighted estimate, through the server. Its part in the verdict is in verdict.tests.
 import keys
 import server/scenarios { Reply }
-import ./scenes { Study, is_conflict, study_of, with_server }
+import ./scenes { is_conflict, study_of, with_server }
 
 with scenarios, Keys, keys.KeyChecks = scenes.test_keys()
-
-fn estimate_of(study: Study) -> Reply { study.get("/questions/food/estimate") }
 
 // Returns this field of each of the estimate's trees.
 fn of_each_tree(found: Reply, field: Str) -> Text {
@@ -15,7 +13,7 @@ fn of_each_tree(found: Reply, field: Str) -> Text {
 test "people who know twice as many count for half as much" {
   with_server(() => {
     study = study_of(["T20 T20 C10", "T20 C10", "C10 T20", "C10 C10", "T20 T20 C10"])
-    found = estimate_of(study)
+    found = study.estimate()
     expect found.json_at("choices") == `["tacos","curry"]` and found.json_at("counts") == "[6,6]"
     expect found.int_at("median_network_size") == 10 and found.int_at("missing_sizes") == 0
     expect found.json_at("shares") == "[0.3333,0.6667]"
@@ -33,7 +31,7 @@ test "people who know twice as many count for half as much" {
 test "missing and small sizes follow the median, which moves with an exclusion" {
   with_server(() => {
     study = study_of(["T0", "C", "C11", "T30", "X40"])
-    before = estimate_of(study)
+    before = study.estimate()
     expect before.int_at("median_network_size") == 11 and before.int_at("missing_sizes") == 1
     expect before.json_at("shares") == "[0.6685,0.3315]"
     expect of_each_tree(before, "seed_id") == "1 2 3 4"
@@ -41,7 +39,7 @@ test "missing and small sizes follow the median, which moves with an exclusion" 
 
     expect study.exclude(3).status() == 204
     expect study.get("/respondents/3").json_at("network_size") == "null"
-    after = estimate_of(study)
+    after = study.estimate()
     expect after.int_at("median_network_size") == 30
     expect after.json_at("shares") == "[0.8571,0.1429]"
   })
@@ -51,27 +49,27 @@ test "a recruiter knows at least those of their recruits who are still in the sa
   with_server(() => {
     study = study_of(["T1"])
     for _ in 0..3 { _ = study.recruit(1, "C2") }
-    found = estimate_of(study)
+    found = study.estimate()
     expect found.json_at("shares") == "[0.1818,0.8182]" and found.int_at("dominant_seed_id") == 1
     expect found.json_at("trees")
       == `[{"seed_id":1,"share_of_weight":1.0000,"shares_without":null,"shift":null}]`
     expect found.json_at("margins") == "null"
 
     expect study.exclude(4).status() == 204
-    expect estimate_of(study).json_at("shares") == "[0.3333,0.6667]"
+    expect study.estimate().json_at("shares") == "[0.3333,0.6667]"
   })
 }
 
 test "a recruit who skips the question still counts toward the recruiter's size" {
   with_server(() => {
-    found = estimate_of(study_of(["X T1 X", "C1"]))
+    found = study_of(["X T1 X", "C1"]).estimate()
     expect found.json_at("shares") == "[0.3333,0.6667]" and found.int_at("missing_sizes") == 0
   })
 }
 
 test "a tree with exactly half of the weight doesn't dominate" {
   with_server(() => {
-    found = estimate_of(study_of(["T2", "T4", "T4"]))
+    found = study_of(["T2", "T4", "T4"]).estimate()
     expect found.json_at("trees.0.share_of_weight") == "0.5000"
     expect of_each_tree(found, "shift") == "0.0000 0.0000 0.0000"
     expect found.json_at("dominant_seed_id") == "null"
@@ -80,29 +78,23 @@ test "a tree with exactly half of the weight doesn't dominate" {
 
 test "a tree with over half of the weight dominates, though the others agree with it" {
   with_server(() => {
-    study = study_of(["T2", "T4", "T5"])
-    found = estimate_of(study)
+    found = study_of(["T2", "T4", "T5"]).estimate()
     expect found.json_at("trees.0.share_of_weight") == "0.5263"
     expect found.int_at("dominant_seed_id") == 1
-
-    verdict = study.get("/spread")
-    expect verdict.json_at("concerns").contains(`"dominated"`)
-    expect verdict.json_at("questions.0.dominant_seed_id") == "null"
-    expect verdict.int_at("questions.0.weighted_dominant_seed_id") == 1
   })
 }
 
 test "an estimate needs no answers, but does need a size from someone in the sample" {
   with_server(() => {
     study = study_of(["X5"])
-    found = estimate_of(study)
+    found = study.estimate()
     expect found.int_at("median_network_size") == 5
     expect found.json_at("counts") == "[0,0]" and found.json_at("trees") == "[]"
     for field in ["shares", "margins", "dominant_seed_id"] { expect found.json_at(field) == "null" }
 
     _ = study.seed("T")
     expect study.exclude(1).status() == 204
-    expect is_conflict(estimate_of(study), "no_network_sizes")
+    expect is_conflict(study.estimate(), "no_network_sizes")
   })
 }
 
@@ -110,7 +102,7 @@ test "an estimate is for analysts and not interviewers, and its question has to 
   with_server(() => {
     study = study_of([])
     (ivy, ana) = (study.hire("ivy", :interviewer).client, study.hire("ana", :analyst).client)
-    expect is_conflict(estimate_of(study), "no_network_sizes")
+    expect is_conflict(study.estimate(), "no_network_sizes")
     expect ana.get("{study.path}/questions/age/estimate").status() == 404
 
     _ = study.seed("T5")
@@ -120,59 +112,12 @@ test "an estimate is for analysts and not interviewers, and its question has to 
   })
 }
 
-// ## The verdict
-
-// One chain of taco sellers, who all give `first_size`, and 19 mixed ones, who give `other_size`.
-fn twenty_chains(first_size: Str, other_size: Str) -> Study {
-  study_of([
-    "T{first_size}".repeat(8),
-    "9*" + "T{other_size} T{other_size} C{other_size} C{other_size}".repeat(2),
-    "10*" + "C{other_size} C{other_size} T{other_size} T{other_size}".repeat(2),
-  ])
-}
-
-fn expect_verdict(study: Study, weighted_dominant_seed_id: Str, concerns: Str) {
-  found = study.get("/spread")
-  expect found.json_at("concerns") == concerns
-  expect found.json_at("has_spread") == "{concerns == "[]"}"
-  expect found.json_at("questions.0.dominant_seed_id") == "null"
-  expect found.json_at("questions.0.weighted_dominant_seed_id") == weighted_dominant_seed_id
-}
-
-test "equal sizes change neither the shares nor the verdict" {
-  with_server(() => {
-    study = twenty_chains("20", "20")
-    expect estimate_of(study).json_at("shares") == "[0.5250,0.4750]"
-    expect study.get("/questions/food/influence").json_at("shares") == "[0.5250,0.4750]"
-    expect_verdict(study, "null", "[]")
-  })
-}
-
-test "a tree that only dominates by weight holds a survey back" {
-  with_server(() => {
-    study = twenty_chains("4", "20")
-    found = estimate_of(study)
-    expect found.json_at("shares") == "[0.6042,0.3958]"
-    expect found.json_at("trees.0.share_of_weight") == "0.2083"
-    expect found.json_at("trees.0.shift") == "0.1042"
-    expect_verdict(study, "1", `["dominated"]`)
-  })
-}
-
-test "a survey with no network sizes has no estimate, and can still have spread" {
-  with_server(() => {
-    study = twenty_chains("", "")
-    expect is_conflict(estimate_of(study), "no_network_sizes")
-    expect_verdict(study, "null", "[]")
-  })
-}
-
 test "an excluded respondent's size changes no result" {
   with_server(() => {
     results = ["C0", "C10000", "C"].map(fake => {
       study = study_of(["T3 {fake} C", "C8 T20", "T"])
       expect study.exclude(2).status() == 204
-      estimate_of(study).body + study.get("/spread").body
+      study.estimate().body + study.get("/spread").body
     })
 
     expect results[0] == results[2] and results[1] == results[2]

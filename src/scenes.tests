@@ -218,6 +218,8 @@ pub fn Study.replace(self, code: Str) -> Reply { @post("/codes/{code}/replacemen
 
 // ## Replies
 
+pub fn Study.estimate(self) -> Reply { @get("/questions/food/estimate") }
+
 pub fn is_conflict(reply: Reply, reason: Str) -> Bool {
   reply.status() == 409 and reply.text_at("code") == reason
 }
