@@ -1,4 +1,5 @@
-// What an exclusion does to codes.
+// What an exclusion does to the response, to codes and to the limits. Each report's own tests show
+// how it treats an excluded person.
 import keys
 import sql
 import tasks
@@ -7,14 +8,66 @@ import server/scenarios
 import server/test_db
 import ./database { Migrations }
 import ./main
-import ./scenes { Study, is_conflict, new_study, typical, with_server }
+import ./quota { Limits }
+import ./scenes { Study, interview, is_conflict, new_study, roomy, study_of, typical, with_server }
 
 with scenarios, Keys, keys.KeyChecks = scenes.test_keys()
+
+// ## The response
+
+test "an exclusion erases the answers, and keeps the recruits' ancestry" {
+  with_server(() => {
+    study = new_study()
+    fake = study.recruit(study.seed(), "C")
+    (child, unused) = (study.recruit(fake), study.code_for(fake))
+    before = study.get("/respondents/{child}").body
+    expect study.exclude(fake).status() == 204
+
+    shown = study.get("/respondents/{fake}")
+    expect shown.json_at("answers") == "null" and shown.int_at("recruiter_id") == 1
+    expect shown.text_at("excluded_because") == "has no truck"
+    expect test_db.rows("select answers from respondent where id = 2")[0][0] is none
+    expect study.get("/respondents/{child}").body == before
+
+    expect study.issue(fake, 1).text_at("code") == "excluded"
+    expect study.exclude(fake).text_at("code") == "excluded"
+    expect study.admit(unused).text_at("code") == "code_withdrawn"
+  })
+}
+
+test "a late retry of an interview doesn't bring excluded answers back" {
+  with_server(() => {
+    study = new_study()
+    client = study.researcher.client.with_header("idempotency-key", "k")
+    (path, body) = ("{study.path}/seeds", interview([("food", "curry")]))
+    first = client.post(path, body)
+    _ = study.exclude(first.int_at("id"))
+
+    retried = client.post(path, body)
+    expect retried.body == first.body and not retried.contains("curry")
+    expect study.get("/questions/food/influence").json_at("counts") == "[0,0]"
+  })
+}
+
+test "an exclusion erases the network size, and a late retry doesn't bring it back" {
+  with_server(() => {
+    study = new_study()
+    client = study.researcher.client.with_header("idempotency-key", "k")
+    first = client.post("{study.path}/seeds", interview(network_size: "25"))
+    expect study.exclude(1).status() == 204
+    expect client.post("{study.path}/seeds", interview(network_size: "25")).body == first.body
+
+    expect study.get("/respondents/1").json_at("network_size") == "null"
+    expect test_db.rows("select network_size from respondent") == [[none]]
+  })
+}
+
+// ## Their codes
 
 fn status_of(study: Study, code: Str) -> Text { study.get("/codes/{code}").text_at("status") }
 
 // The first tree's open codes and room, and the study's codes left.
-fn counts(study: Study) -> [Int; 3] {
+fn codes_and_room(study: Study) -> [Int; 3] {
   found = study.get("/trees")
   [found.int_at("trees.0.open_codes"), found.int_at("trees.0.room"), found.int_at("codes_left")]
 }
@@ -25,17 +78,30 @@ test "an exclusion withdraws that person's unused codes, and no others" {
     seed = study.seed()
     (a, b, c) = (study.code_for(seed), study.code_for(seed), study.code_for(seed))
     d = study.code_for(study.admit(b).int_at("id"))
-    expect counts(study) == [3, 85, 596]
+    expect codes_and_room(study) == [3, 85, 596]
 
     expect study.exclude(seed).status() == 204
     expect [a, b, c, d].map(code => status_of(study, code))
       == ["withdrawn", "used", "withdrawn", "open"]
-    expect counts(study) == [1, 88, 598]
+    expect codes_and_room(study) == [1, 88, 598]
 
     expect is_conflict(study.admit(a), "code_withdrawn")
     expect is_conflict(study.replace(c), "code_withdrawn")
     expect is_conflict(study.issue(seed, 1), "excluded")
     expect study.admit(d).body == `{"id":3,"seed_id":1,"recruiter_id":2,"generation":2}`
+  })
+}
+
+test "an excluded respondent gets no replacement, since their codes have been withdrawn" {
+  with_server(() => {
+    study = study_of(["T"])
+    issued = study.issue(1, 3)
+    codes = List.filled_by(3, at => issued.text_at("codes.{at}"))
+    _ = study.exclude(1)
+    expect is_conflict(study.replace(codes[0]), "code_withdrawn")
+    expect is_conflict(study.withdraw(codes[0]), "code_withdrawn")
+    expect study.get("/codes").int_at("items.size") == 3
+    for code in codes { expect status_of(study, code) == "withdrawn" }
   })
 }
 
@@ -76,6 +142,44 @@ test "an exclusion leaves no open code, though an interview and a replacement ra
   })
 }
 
+// ## The limits
+
+test "an exclusion frees a place in the tree, but not the code that was used" {
+  with_server(() => {
+    study = new_study(Limits { ..roomy, max_tree_percent: 2 })
+    seed = study.seed()
+    code = study.code_for(seed)
+    fake = study.admit(code).int_at("id")
+    expect study.issue(seed, 1).text_at("code") == "tree_full"
+
+    expect study.exclude(fake).status() == 204
+    expect study.admit(code).text_at("code") == "code_used"
+    expect study.issue(seed, 1).status() == 201
+  })
+}
+
+test "false responses elsewhere stop raising a tree's limit once they're excluded" {
+  with_server(() => {
+    study = new_study(Limits { ..roomy, planned_size: 1, max_tree_percent: 50 })
+    seeds = List.filled_by(4, _ => study.seed())
+    expect study.withdraw(study.code_for(seeds[0])).status() == 204
+    expect study.exclude(seeds[3]).status() == 204
+    expect study.issue(seeds[0], 1).text_at("code") == "tree_full"
+  })
+}
+
+// ## Upgrading
+
+// The migrations of the last build whose exclusions left codes open. Its newest one added network
+// sizes. A step's name can't be read, so that's found by its statement.
+fn steps_of_older_build() -> List<db.Step> {
+  newest = Migrations.steps.find_where(step => {
+    step.statement().with_placeholders().contains("add column network_size")
+  })
+
+  copy Migrations.steps[..(newest else panic("a migration that has run is never removed")) + 1]
+}
+
 // In study 1, seed 1 was excluded while they held A and C, and B had admitted respondent 2. Study 2
 // has a seed with the same id, who wasn't excluded.
 const old_rows: [Sql] = [
@@ -96,8 +200,7 @@ const old_rows: [Sql] = [
 ]
 
 test "the unused codes of someone who was excluded by an older build are withdrawn at startup" {
-  older = Migrations.steps[..24]  // Those before excluded_holds_no_open_code.
-  test_db.run(main.main, older, inserts: old_rows, () => {
+  test_db.run(main.main, steps_of_older_build(), inserts: old_rows, () => {
     expect test_db.rows("select status from code order by code")
       == [["withdrawn"], ["used"], ["withdrawn"], ["open"], ["open"]]
   })

@@ -216,13 +216,3 @@ test "once a researcher withdraws a stray code that was over the limit, another 
     expect statuses(study) == with_statuses(open: [c, d], withdrawn: [a, b])
   })
 }
-
-test "an excluded respondent gets no replacement, since their codes have been withdrawn" {
-  with_server(() => {
-    (study, a, b, c) = study_with_codes()
-    _ = study.exclude(1)
-    expect is_conflict(study.replace(a), "code_withdrawn")
-    expect is_conflict(study.withdraw(a), "code_withdrawn")
-    expect statuses(study) == with_statuses(open: [], withdrawn: [a, b, c])
-  })
-}

@@ -1,9 +1,7 @@
 import keys
 import tasks
 import server/scenarios
-import server/test_db
-import ./quota { Limits }
-import ./scenes { interview, new_study, roomy, with_server }
+import ./scenes { interview, new_study, with_server }
 
 with scenarios, Keys, keys.KeyChecks = scenes.test_keys()
 
@@ -82,64 +80,6 @@ test "whatever fails during an interview, a retry records it once" {
   })
 }
 
-test "an exclusion erases the answers, and keeps the recruits' ancestry" {
-  with_server(() => {
-    study = new_study()
-    fake = study.recruit(study.seed(), "C")
-    (child, unused) = (study.recruit(fake), study.code_for(fake))
-    before = study.get("/respondents/{child}").body
-    expect study.exclude(fake).status() == 204
-
-    shown = study.get("/respondents/{fake}")
-    expect shown.json_at("answers") == "null" and shown.int_at("recruiter_id") == 1
-    expect shown.text_at("excluded_because") == "has no truck"
-    expect test_db.rows("select answers from respondent where id = 2")[0][0] is none
-    expect study.get("/respondents/{child}").body == before
-
-    expect study.issue(fake, 1).text_at("code") == "excluded"
-    expect study.exclude(fake).text_at("code") == "excluded"
-    expect study.admit(unused).text_at("code") == "code_withdrawn"
-  })
-}
-
-test "a late retry of an interview doesn't bring excluded answers back" {
-  with_server(() => {
-    study = new_study()
-    client = study.researcher.client.with_header("idempotency-key", "k")
-    (path, body) = ("{study.path}/seeds", interview([("food", "curry")]))
-    first = client.post(path, body)
-    _ = study.exclude(first.int_at("id"))
-
-    retried = client.post(path, body)
-    expect retried.body == first.body and not retried.contains("curry")
-    expect study.get("/questions/food/influence").json_at("counts") == "[0,0]"
-  })
-}
-
-test "an exclusion frees a place in the tree, but not the code that was used" {
-  with_server(() => {
-    study = new_study(Limits { ..roomy, max_tree_percent: 2 })
-    seed = study.seed()
-    code = study.code_for(seed)
-    fake = study.admit(code).int_at("id")
-    expect study.issue(seed, 1).text_at("code") == "tree_full"
-
-    expect study.exclude(fake).status() == 204
-    expect study.admit(code).text_at("code") == "code_used"
-    expect study.issue(seed, 1).status() == 201
-  })
-}
-
-test "false responses elsewhere stop raising a tree's limit once they're excluded" {
-  with_server(() => {
-    study = new_study(Limits { ..roomy, planned_size: 1, max_tree_percent: 50 })
-    seeds = List.filled_by(4, _ => study.seed())
-    expect study.withdraw(study.code_for(seeds[0])).status() == 204
-    expect study.exclude(seeds[3]).status() == 204
-    expect study.issue(seeds[0], 1).text_at("code") == "tree_full"
-  })
-}
-
 // ## Network sizes
 
 test "an analyst sees a network size, and the interviewer who recorded it doesn't" {
@@ -174,18 +114,5 @@ test "a network size is a whole number up to 10,000, and a bad one doesn't use u
 
     expect study.admit(code, "X10000").int_at("id") == 2
     expect study.get("/respondents/2").int_at("network_size") == 10_000
-  })
-}
-
-test "an exclusion erases the network size, and a late retry doesn't bring it back" {
-  with_server(() => {
-    study = new_study()
-    client = study.researcher.client.with_header("idempotency-key", "k")
-    first = client.post("{study.path}/seeds", interview(network_size: "25"))
-    expect study.exclude(1).status() == 204
-    expect client.post("{study.path}/seeds", interview(network_size: "25")).body == first.body
-
-    expect study.get("/respondents/1").json_at("network_size") == "null"
-    expect test_db.rows("select network_size from respondent") == [[none]]
   })
 }
