@@ -16,3 +16,11 @@ test "only the operator hands out tokens, and a new token ends the last one" {
     expect ann.client.post(path, "").status() == 401
   })
 }
+
+test "the health check needs no token, but the studies do" {
+  with_server(() => {
+    health = anonymous().get("/healthz")
+    expect health.status() == 200 and health.body == "ok"
+    expect anonymous().get("/studies").status() == 401
+  })
+}

@@ -28,6 +28,16 @@ test "the next codes go to the smaller tree, and to the end of its chain" {
   })
 }
 
+test "a plan's count runs from 0 to 20,000, and the budget caps it" {
+  with_server(() => {
+    study = study_of(["T", "T"])
+    expect study.change_limits(`{"code_budget":5}`).status() == 200
+    expect study.get("/code-plan?count=0").body == `{"codes_left":5,"codes_planned":0,"grants":[]}`
+    expect planned(study, "?count=20000") == [(1, 3), (2, 2)]
+    for bad in [20_001, -1] { expect study.get("/code-plan?count={bad}").status() == 400 }
+  })
+}
+
 test "a plan can be followed to the end, and then nobody can have another code" {
   with_server(() => {
     study = new_study(Limits { ..roomy, max_tree_percent: 5, code_budget: each(7, 100) })

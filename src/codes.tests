@@ -2,7 +2,7 @@ import keys
 import tasks
 import server/scenarios
 import ./quota { Limits }
-import ./scenes { new_study, roomy, with_server }
+import ./scenes { is_conflict, is_last_page, new_study, roomy, study_of, with_server }
 
 with scenarios, Keys, keys.KeyChecks = scenes.test_keys()
 
@@ -24,6 +24,40 @@ test "an interviewer hands out a code and checks it, but can't list the others" 
     expect study.get("/codes?status=used").int_at("items.size") == 0
     expect study.get("/codes?holder_id={seed}").int_at("items.size") == 2
     expect study.get("/codes?seed_id={other}").int_at("items.size") == 1
+  })
+}
+
+test "codes are listed 100 at a time, even if that divides one holder's" {
+  with_server(() => {
+    study = study_of(["101*T"])
+    for seed in 1..=34 { expect study.issue(seed, 3).status() == 201 }
+    first = study.get("/codes")
+    expect first.int_at("items.size") == 100 and first.int_at("items.99.holder_id") == 34
+
+    last = study.get("/codes?after={first.text_at("next")}")
+    expect last.int_at("items.size") == 2 and is_last_page(last)
+    expect last.int_at("items.0.holder_id") == 34 and last.int_at("items.1.holder_id") == 34
+    expect first.text_at("items.99.code")
+      < last.text_at("items.0.code")
+      < last.text_at("items.1.code")
+  })
+}
+
+test "a listed code meets every filter, and an unknown status is refused" {
+  with_server(() => {
+    study = study_of(["TC", "T"])
+    (a, b, _) = (study.code_for(2), study.code_for(2), study.code_for(3))
+    expect study.withdraw(a).status() == 204
+    listed = study.get("/codes?seed_id=1&status=open")
+    expect listed.int_at("items.size") == 1 and listed.text_at("items.0.code") == b
+
+    for query in ["seed_id=1&holder_id=3", "holder_id=99"] {
+      empty = study.get("/codes?{query}")
+      expect empty.status() == 200 and empty.json_at("items") == "[]"
+    }
+
+    refused = study.get("/codes?status=lost")
+    expect refused.status() == 400 and refused.text_at("field") == "status"
   })
 }
 
@@ -58,6 +92,24 @@ test "a retry issues no more codes, even if a reply is lost" {
     retried = client.post(path, `{"count":1}`).text_at("codes.0")
     listed = study.get("/codes")
     expect listed.int_at("items.size") == 1 and listed.text_at("items.0.code") == retried
+  })
+}
+
+test "a key is for one request, whose retry gets the first codes even after they're withdrawn" {
+  with_server(() => {
+    study = study_of(["T"])
+    path = "{study.path}/respondents/1/codes"
+    client = study.researcher.client.with_header("idempotency-key", "k")
+    first = client.post(path, `{"count":2}`)
+    expect is_conflict(client.post(path, `{"count":1}`), "key_reused")
+    expect study.exclude(1).status() == 204
+
+    retried = client.post(path, `{"count":2}`)
+    expect retried.status() == 201 and retried.body == first.body
+    expect study.get("/codes").int_at("items.size") == 2
+    for at in 0..2 {
+      expect study.status_of(first.text_at("codes.{at}")) == "withdrawn"
+    }
   })
 }
 

@@ -1,14 +1,9 @@
 // The weighted estimate, through the server. Its part in the verdict is in verdict.tests.
 import keys
-import server/scenarios { Reply }
-import ./scenes { is_conflict, study_of, with_server }
+import server/scenarios
+import ./scenes { is_conflict, of_each_tree, study_of, with_server }
 
 with scenarios, Keys, keys.KeyChecks = scenes.test_keys()
-
-// Returns this field of each of the estimate's trees.
-fn of_each_tree(found: Reply, field: Str) -> Text {
-  List.filled_by(found.int_at("trees.size"), at => found.json_at("trees.{at}.{field}")).join(" ")
-}
 
 test "people who know twice as many count for half as much" {
   with_server(() => {

@@ -1,15 +1,18 @@
 // What an exclusion does to the response, to codes and to the limits. Each report's own tests show
 // how it treats an excluded person.
+import json
 import keys
 import sql
 import tasks
 import server/db { Schema }
-import server/scenarios
+import server/scenarios { Reply }
 import server/test_db
 import ./database { Migrations }
 import ./main
 import ./quota { Limits }
-import ./scenes { Study, interview, is_conflict, new_study, roomy, study_of, typical, with_server }
+import ./scenes {
+  Study, interview, is_conflict, new_study, of_each_tree, roomy, study_of, typical, with_server,
+}
 
 with scenarios, Keys, keys.KeyChecks = scenes.test_keys()
 
@@ -32,6 +35,28 @@ test "an exclusion erases the answers, and keeps the recruits' ancestry" {
     expect study.issue(fake, 1).text_at("code") == "excluded"
     expect study.exclude(fake).text_at("code") == "excluded"
     expect study.admit(unused).text_at("code") == "code_withdrawn"
+  })
+}
+
+fn exclude_because(study: Study, id: Int, reason: Str) -> Reply {
+  study.post("/respondents/{id}/exclusion", json.object().put("reason", reason).finish())
+}
+
+test "an exclusion needs a respondent, and a reason of up to 1,000 characters" {
+  with_server(() => {
+    study = study_of(["T"])
+    code = study.code_for(1)
+    for bad in [" ", "a".repeat(1_001)] {
+      refused = exclude_because(study, 1, bad)
+      expect refused.status() == 400 and refused.text_at("field") == "reason"
+    }
+
+    expect study.get("/respondents/1").text_at("answers.food") == "tacos"
+    expect study.status_of(code) == "open"
+    expect study.exclude(99).status() == 404
+
+    expect exclude_because(study, 1, "é".repeat(1_000)).status() == 204
+    expect study.status_of(code) == "withdrawn"
   })
 }
 
@@ -64,8 +89,6 @@ test "an exclusion erases the network size, and a late retry doesn't bring it ba
 
 // ## Their codes
 
-fn status_of(study: Study, code: Str) -> Text { study.get("/codes/{code}").text_at("status") }
-
 // The first tree's open codes and room, and the study's codes left.
 fn codes_and_room(study: Study) -> [Int; 3] {
   found = study.get("/trees")
@@ -81,7 +104,7 @@ test "an exclusion withdraws that person's unused codes, and no others" {
     expect codes_and_room(study) == [3, 85, 596]
 
     expect study.exclude(seed).status() == 204
-    expect [a, b, c, d].map(code => status_of(study, code))
+    expect [a, b, c, d].map(code => study.status_of(code))
       == ["withdrawn", "used", "withdrawn", "open"]
     expect codes_and_room(study) == [1, 88, 598]
 
@@ -101,7 +124,7 @@ test "an excluded respondent gets no replacement, since their codes have been wi
     expect is_conflict(study.replace(codes[0]), "code_withdrawn")
     expect is_conflict(study.withdraw(codes[0]), "code_withdrawn")
     expect study.get("/codes").int_at("items.size") == 3
-    for code in codes { expect status_of(study, code) == "withdrawn" }
+    for code in codes { expect study.status_of(code) == "withdrawn" }
   })
 }
 
@@ -165,6 +188,26 @@ test "false responses elsewhere stop raising a tree's limit once they're exclude
     expect study.withdraw(study.code_for(seeds[0])).status() == 204
     expect study.exclude(seeds[3]).status() == 204
     expect study.issue(seeds[0], 1).text_at("code") == "tree_full"
+  })
+}
+
+test "if everyone is excluded, the trees remain, but there's no sample and nobody to give codes to" {
+  with_server(() => {
+    study = study_of(["TCT", "CT"])
+    for id in 1..=5 { expect study.exclude(id).status() == 204 }
+
+    forest = study.get("/trees")
+    expect forest.int_at("sample_size") == 0 and forest.int_at("codes_left") == 597
+    expect of_each_tree(forest, "excluded") == "3 2"
+    expect of_each_tree(forest, "depth") == "2 1"
+    expect of_each_tree(forest, "share") == "null null"
+    expect of_each_tree(forest, "room") == "90 90"
+    expect study.get("/code-plan").json_at("grants") == "[]"
+
+    verdict = study.get("/spread")
+    expect verdict.json_at("concerns") == `["near_seeds","unsettled","few_pairs"]`
+    expect verdict.json_at("share_beyond_circles") == "null"
+    expect is_conflict(study.estimate(), "no_network_sizes")
   })
 }
 

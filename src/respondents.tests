@@ -1,7 +1,7 @@
 import keys
 import tasks
 import server/scenarios
-import ./scenes { interview, new_study, with_server }
+import ./scenes { interview, is_last_page, new_study, study_of, with_server }
 
 with scenarios, Keys, keys.KeyChecks = scenes.test_keys()
 
@@ -77,6 +77,19 @@ test "whatever fails during an interview, a retry records it once" {
     _ = simulate(() => client.post("{study.path}/respondents", body))
     expect client.post("{study.path}/respondents", body).int_at("id") == 2
     expect study.get("/respondents").int_at("items.size") == 2
+  })
+}
+
+test "respondents are listed 100 at a time" {
+  with_server(() => {
+    study = study_of(["101*T"])
+    first = study.get("/respondents")
+    expect first.int_at("items.size") == 100
+    for at in 0..100 { expect first.int_at("items.{at}.id") == at + 1 }
+
+    last = study.get("/respondents?after={first.text_at("next")}")
+    expect last.int_at("items.size") == 1 and last.int_at("items.0.id") == 101
+    expect is_last_page(last)
   })
 }
 

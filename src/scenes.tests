@@ -210,6 +210,8 @@ pub fn Study.issue(self, holder: Int, count: Int) -> Reply {
 
 pub fn Study.code_for(self, holder: Int) -> Text { @issue(holder, 1).text_at("codes.0") }
 
+pub fn Study.status_of(self, code: Str) -> Text { @get("/codes/{code}").text_at("status") }
+
 pub fn Study.withdraw(self, code: Str) -> Reply {
   @researcher.client.delete("{@path}/codes/{code}")
 }
@@ -222,4 +224,11 @@ pub fn Study.estimate(self) -> Reply { @get("/questions/food/estimate") }
 
 pub fn is_conflict(reply: Reply, reason: Str) -> Bool {
   reply.status() == 409 and reply.text_at("code") == reason
+}
+
+pub fn is_last_page(reply: Reply) -> Bool { not reply.body.contains(`"next"`) }
+
+// Returns this field of each of a reply's `trees`, with spaces between them.
+pub fn of_each_tree(reply: Reply, field: Str) -> Text {
+  List.filled_by(reply.int_at("trees.size"), at => reply.json_at("trees.{at}.{field}")).join(" ")
 }

@@ -57,3 +57,27 @@ test "a study whose answers would be ambiguous is refused" {
     expect ann.get("/studies").int_at("items.size") == 0
   })
 }
+
+// This is put together here, since a Question can't hold too many choices.
+fn study_json_with(questions: Int, choices: Int) -> Text {
+  labels = List.filled_by(choices, at => "choice {at}")
+  listed = List.filled_by(questions, at => {
+    json.object().put("key", "q{at}").put("prompt", "Which?").put("choices", labels).finish_raw()
+  })
+
+  json.object()
+    .put("name", "Trucks")
+    .put("limits", scenes.typical)
+    .put("questions", listed)
+    .finish()
+}
+
+test "a study has 1 to 50 questions, of up to 20 choices" {
+  with_server(() => {
+    ann = scenes.add_account("ann").client
+    expect ann.post("/studies", study_json_with(questions: 50, choices: 20)).status() == 201
+    for (questions, choices) in [(51, 20), (0, 20), (1, 21)] {
+      expect ann.post("/studies", study_json_with(questions, choices)).status() == 400
+    }
+  })
+}

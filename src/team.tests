@@ -56,6 +56,13 @@ test "an account that doesn't exist can't join a team, and only a researcher is 
   })
 }
 
+test "an account that isn't on the team can't be removed from it" {
+  with_server(() => {
+    (study, sam) = (new_study(), add_account("Sam"))
+    expect study.researcher.client.delete("{study.path}/team/{sam.id}").status() == 404
+  })
+}
+
 // Two of these are the same, as two people's names can be.
 const names: List<Text> = ["Ana", "Ana", "Ivy", "Zoë", `O'Neil "Bo"`, "NULL", "7"]
 
