@@ -4,7 +4,8 @@ import keys
 import random { Rng }
 import tasks
 import server/scenarios { Reply }
-import ./analysis/plain { mixed_questions }
+import ./analysis/drawn_surveys { mixed_questions }
+import ./analysis/plain
 import ./codes { Invitation }
 import ./model { Code, Forest, Model, Outcome, Plan, Response, Step }
 import ./questionnaire { Answers, NetworkSize }

@@ -1,8 +1,6 @@
 // The reports, worked out slowly from what README.md says of them. These share only their types
 // with the real ones, and have to stay that way, or one slip would change both.
-import random
 import ../questionnaire { NetworkSize, Question }
-import ../quota { Percent }
 import ./estimate { Estimate, WeightedTree }
 import ./generations { Generation, Trend }
 import ./homophily { Group, Homophily, Likeness }
@@ -10,22 +8,21 @@ import ./influence { Contribution, Influence }
 import ./sample { Interview }
 import ./shares { Share }
 import ./spread { Concern, Finding, Spread }
-import ./weights
 
 fn ratio(part: Int, whole: Int) -> Share? {
   if whole == 0 { none } else { Share.from_ratio(part, whole, :half_even) }
 }
 
 // The lowest size that half or more of those who gave one are at or below.
-fn median_of(sample: [Interview]) -> NetworkSize? {
+pub fn median_of(sample: [Interview]) -> NetworkSize? {
   sizes = sample.filter_map(person => person.network_size)
   sizes.filter(size => 2 * sizes.count(other => other <= size) >= sizes.size).min()
 }
 
-type Weight = Decimal(9)
+pub type Weight = Decimal(9)
 
 // Each person's weight, by their id.
-fn weights_of(sample: [Interview], median: Int) -> Map<Int, Weight> {
+pub fn weights_of(sample: [Interview], median: Int) -> Map<Int, Weight> {
   Map.of(sample, person => {
     met = sample.count(other => {
       other.recruiter_id == some(person.id) or person.recruiter_id == some(other.id)
@@ -224,7 +221,7 @@ fn likeness(own: [Pair], all: [Pair]) -> Likeness {
 }
 
 // Each of a group's recruiters is tried with every recruit, and chance is the average of those.
-fn Poll.closed_choices(self) -> List<Text> {
+pub fn Poll.closed_choices(self) -> List<Text> {
   pairs = @pairs()
   var closed = List<Text>()
   for choice, label in @choices() {
@@ -282,168 +279,5 @@ pub fn verdict(questions: [Question], sample: [Interview], max_tree_percent: Int
     share_beyond_circles: ratio(beyond, sample.size),
     oversized_trees,
     questions: findings,
-  }
-}
-
-// ## The real reports against these
-
-pub const mixed_questions: List<Question> = [
-  Question { key: "food", prompt: "What do you sell?", choices: ["tacos", "curry", "pho"] },
-  Question { key: "permit", prompt: "Do you have a permit?", choices: ["yes", "no"] },
-  Question { key: "pitch", prompt: "Where?", choices: ["north", "east", "south", "west"] },
-]
-
-// How people answer one question. Some copy their recruiter, and of the rest, some pick at random
-// and the others give the usual answer.
-data Habit { copying: F64, picking: F64, usual: Size }
-
-fn draw_habit(edit rng: random.Rng, question: Question) -> Habit {
-  Habit {
-    copying: if rng.chance(0.2) { rng.float() } else { 0 },
-    picking: if rng.chance(0.5) { rng.float() } else { 0.1 },
-    usual: rng.below(question.choices.size),
-  }
-}
-
-// Most sizes are near the usual one, so there are ties, but a few are at either limit.
-fn draw_size(edit rng: random.Rng, usual: Int) -> NetworkSize {
-  match rng.below(40) {
-    0 => 0
-    1 => 10_000
-    else => NetworkSize(rng.between(usual / 2, usual * 2))
-  }
-}
-
-// Surveys range from one long chain to many short trees, so that every concern comes and goes.
-fn draw_sample(edit rng: random.Rng) -> List<Interview> {
-  seeds = rng.between(1, 12)
-  habits = mixed_questions.map(question => draw_habit(edit rng, question))
-  (usual_size, giving_sizes) = (rng.below(30), if rng.chance(0.2) { 0.0 } else { rng.float() })
-  var people = List<Interview>()
-  for at in 0..rng.below(150) {
-    recruiter = if at < seeds {
-      none
-    } else {
-      people.get(if rng.chance(0.9) { at - seeds } else { rng.below(at) })
-    }
-
-    answers = List<Size?>.filled_by(habits.size, asked => {
-      habit = habits[asked]
-      if rng.chance(0.1) { return none }
-      if recruiter is some(found) and rng.chance(habit.copying) { return found.answers[asked] }
-      if rng.chance(habit.picking) { return rng.below(mixed_questions[asked].choices.size) }
-      habit.usual
-    })
-
-    people.push(Interview {
-      id: at + 1,
-      seed_id: recruiter?.seed_id else (at + 1),
-      recruiter_id: recruiter?.id,
-      generation: recruiter.map(found => found.generation + 1) else 0,
-      answers,
-      network_size: if rng.chance(giving_sizes) { draw_size(edit rng, usual_size) } else { none },
-    })
-  }
-
-  // The rest were excluded.
-  people.filter(_ => rng.chance(0.9))
-}
-
-// On one question, the first few trees mostly give an answer that the other trees mostly don't.
-fn draw_divided_sample(edit rng: random.Rng) -> List<Interview> {
-  at = rng.below(mixed_questions.size)
-  choices = mixed_questions[at].choices.size
-  (theirs, trees, loyalty) = (rng.below(choices), rng.between(1, 3), 1 - rng.float() / 5)
-  var people = draw_sample(edit rng)
-  for edit person in people {
-    if person.answers[at] is none or not rng.chance(loyalty) { continue }
-    offset = if person.seed_id <= trees { 0 } else { rng.between(1, choices - 1) }
-    person.answers[at] = (theirs + offset) % choices
-  }
-
-  people
-}
-
-test "the weights are what the plain version gives" (seed: u64) {
-  var rng = random.new(seed)
-  people = draw_sample(edit rng)
-  found = weights.assign(people)
-  expect found?.median == median_of(people)
-  if found is some(weighting) {
-    expect weighting.weights.map(units => Weight.units(units))
-      == weights_of(people, weighting.median).values()
-  }
-}
-
-test "each report on a question is what the plain version gives" (seed: u64) {
-  var rng = random.new(seed)
-  people = draw_sample(edit rng)
-  for at, question in mixed_questions {
-    (choices, observations) = (question.labels(), sample.observe(people, at))
-    expected = poll(mixed_questions, at, people)
-    expect generations.track(choices, observations) == expected.trend()
-    expect influence.weigh(choices, observations) == expected.influence()
-    expect homophily.measure(choices, observations) == expected.homophily()
-    expect weights.assign(people).map(weighting => estimate.make(choices, at, people, weighting))
-      == expected.estimate(people)
-  }
-}
-
-test "the verdict is what the plain version gives" (seed: u64, max_tree_percent: Percent) {
-  var rng = random.new(seed)
-  people = draw_sample(edit rng)
-  expect spread.judge(mixed_questions, people, max_tree_percent)
-    == verdict(mixed_questions, people, max_tree_percent)
-}
-
-test "a question that nobody answered changes no verdict, wherever it comes" (seed: u64) {
-  var rng = random.new(seed)
-  var people = draw_sample(edit rng), questions = copy mixed_questions
-  before = spread.judge(questions, people, 50)
-
-  for added in 0..3 {
-    at = rng.between(0, questions.size)
-    questions.insert(at, Question { key: "skipped{added}", prompt: "Van?", choices: ["yes", "no"] })
-    for edit person in people { person.answers.insert(at, none) }
-
-    after = spread.judge(questions, people, 50)
-    expect after.concerns == before.concerns and after.has_spread == before.has_spread
-    expect after == verdict(questions, people, 50)
-  }
-}
-
-test "the drawn surveys raise each concern, and some of them have spread" {
-  var rng = random.new(1)
-  verdicts = List.filled_by(100, _ => verdict(mixed_questions, draw_sample(edit rng), 50))
-  for concern in Concern.all { expect verdicts.any(found => found.concerns.has(concern)) }
-
-  expect verdicts.any(found => found.has_spread)
-
-  // Each kind of dominant seed turns up without the other.
-  kinds = verdicts.flat_map(found => found.questions.map(finding => {
-    (finding.dominant_seed_id is none, finding.weighted_dominant_seed_id is none)
-  }))
-
-  expect kinds.has((true, false)) and kinds.has((false, true))
-}
-
-test "the verdict on a group that keeps to itself is what the plain version gives" (seed: u64) {
-  var rng = random.new(seed)
-  people = draw_divided_sample(edit rng)
-  expect spread.judge(mixed_questions, people, 50) == verdict(mixed_questions, people, 50)
-}
-
-test "the overall index misses groups in the divided surveys, both closed and too small to count" {
-  var rng = random.new(1)
-  samples = List.filled_by(200, _ => draw_divided_sample(edit rng))
-  for at in 0..mixed_questions.size {
-    missed = samples.map(people => poll(mixed_questions, at, people)).filter(answers => {
-      report = answers.homophily()
-      (report.overall.index else 0) <= 0.7
-        and report.groups.any(group => (group.likeness.index else 0) > 0.7)
-    })
-
-    expect missed.any(answers => answers.closed_choices().size > 0)
-    expect missed.any(answers => answers.closed_choices().is_empty())
   }
 }

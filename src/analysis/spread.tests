@@ -1,5 +1,5 @@
-// Each question has a text for each chain, which runs from its seed. A "t" is tacos, a "c" is curry
-// and a "-" is a skipped question.
+// Each question has a text for each chain, which runs from its seed. As in the server's tests, "T"
+// is tacos, "C" is curry and "X" is a skipped question.
 fn judged(chains_by_question: [List<Str>], max_tree_percent: Percent = 50) -> Spread {
   var interviews = List<Interview>()
   for tree, chain in chains_by_question[0] {
@@ -10,7 +10,7 @@ fn judged(chains_by_question: [List<Str>], max_tree_percent: Percent = 50) -> Sp
         seed_id,
         recruiter_id: if generation == 0 { none } else { seed_id + generation - 1 },
         generation,
-        answers: chains_by_question.map(chains => "tc".find(chains[tree][generation])),
+        answers: chains_by_question.map(chains => "TC".find(chains[tree][generation])),
         network_size: none,
       })
     }
@@ -34,16 +34,16 @@ fn concerns(chains: List<Str>, max_tree_percent: Percent = 50) -> List<Concern> 
 }
 
 test "long, mixed chains of equal size have spread" {
-  expect concerns(copies(2, ["ttcctc", "ccttct"])).is_empty()
+  expect concerns(copies(2, ["TTCCTC", "CCTTCT"])).is_empty()
 }
 
 test "each concern can hold a survey back by itself" {
-  expect concerns(copies(4, ["ttcc", "cctt"])) == [:near_seeds]
-  expect concerns(copies(2, ["ttcctc", "ccttct"]), max_tree_percent: 24) == [:oversized_tree]
-  expect concerns(copies(4, ["tttccc"])) == [:unsettled]
-  expect concerns(copies(2, ["ttcttt", "cctccc"])) == [:dominated]
-  expect concerns(["ttttttcccccc", "cccccctttttt"]) == [:closed_groups]
-  expect concerns(["ttcctc", "ccttct"]) == [:few_pairs]
+  expect concerns(copies(4, ["TTCC", "CCTT"])) == [:near_seeds]
+  expect concerns(copies(2, ["TTCCTC", "CCTTCT"]), max_tree_percent: 24) == [:oversized_tree]
+  expect concerns(copies(4, ["TTTCCC"])) == [:unsettled]
+  expect concerns(copies(2, ["TTCTTT", "CCTCCC"])) == [:dominated]
+  expect concerns(["TTTTTTCCCCCC", "CCCCCCTTTTTT"]) == [:closed_groups]
+  expect concerns(["TTCCTC", "CCTTCT"]) == [:few_pairs]
 }
 
 test "an empty survey hasn't spread" {
@@ -51,12 +51,12 @@ test "an empty survey hasn't spread" {
 }
 
 test "one question holds a survey back, wherever it comes among good ones" {
-  mixed: List<Str> = ["ttccttccttcc", "ccttccttcctt"]
+  mixed: List<Str> = ["TTCCTTCCTTCC", "CCTTCCTTCCTT"]
   troubles: List<(Concern, List<Str>)> = [
-    (:unsettled, ["tttttcttcccc", "tttttcttcccc"]),
-    (:dominated, ["ttctttctttct", "cctccctccctc"]),
-    (:closed_groups, ["ttttttcccccc", "cccccctttttt"]),
-    (:few_pairs, ["ttcctt-cttcc", "ccttcc-tcctt"]),
+    (:unsettled, ["TTTTTCTTCCCC", "TTTTTCTTCCCC"]),
+    (:dominated, ["TTCTTTCTTTCT", "CCTCCCTCCCTC"]),
+    (:closed_groups, ["TTTTTTCCCCCC", "CCCCCCTTTTTT"]),
+    (:few_pairs, ["TTCCTTXCTTCC", "CCTTCCXTCCTT"]),
   ]
 
   var questions = List.filled(3, mixed)
@@ -68,7 +68,7 @@ test "one question holds a survey back, wherever it comes among good ones" {
 }
 
 test "a question that everyone skipped hasn't settled, but raises no concern" {
-  found = judged([copies(2, ["ttcctc", "ccttct"]), copies(4, ["------"])])
+  found = judged([copies(2, ["TTCCTC", "CCTTCT"]), copies(4, ["XXXXXX"])])
   expect found.concerns.is_empty()
   expect found.questions[1] == Finding {
     key: "q1",
@@ -83,19 +83,19 @@ test "a question that everyone skipped hasn't settled, but raises no concern" {
 }
 
 test "groups are closed once the homophily index is over 0.7" {
-  at_limit = judged([["tttttccccctttttcccccc", "ccccctttttccccctttttt"]])
+  at_limit = judged([["TTTTTCCCCCTTTTTCCCCCC", "CCCCCTTTTTCCCCCTTTTTT"]])
   expect at_limit.questions[0].homophily == some(0.7) and at_limit.has_spread
 
-  over = judged([copies(5, ["ttttcccc", "cccctttt"])])
+  over = judged([copies(5, ["TTTTCCCC", "CCCCTTTT"])])
   expect over.questions[0].homophily == some(0.7143) and over.concerns == [:closed_groups]
 }
 
 // The closed choices, when tacos' recruiters brought so many of each and curry's did too.
 fn closed_with(from_tacos: [Size; 2], from_curry: [Size; 2]) -> List<Text> {
-  chains = List<Str>.filled(from_tacos[0], "tt")
-    + List<Str>.filled(from_tacos[1], "tc")
-    + List<Str>.filled(from_curry[0], "ct")
-    + List<Str>.filled(from_curry[1], "cc")
+  chains = List<Str>.filled(from_tacos[0], "TT")
+    + List<Str>.filled(from_tacos[1], "TC")
+    + List<Str>.filled(from_curry[0], "CT")
+    + List<Str>.filled(from_curry[1], "CC")
   judged([chains]).questions[0].closed_choices
 }
 
