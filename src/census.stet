@@ -5,10 +5,15 @@ import server/row
 import ./access { Member }
 import ./quota { Holder, Standing, Tree }
 
+// The condition that a respondent is in the sample. The database sees to it that their answers are
+// null exactly when they've been excluded. Testing that column also lets a query read it as not
+// null.
+pub const in_sample: Sql = "answers is not null"
+
 pub fn standing(edit tx: Tx, member: Member) -> Standing {
   row.required(tx.one<Standing>("""
     select planned_size, max_tree_percent, codes_per_respondent, code_budget,
-      (select count(*) from {member.respondents()} where excluded_because is null) as sample_size,
+      (select count(*) from {member.respondents()} where {in_sample}) as sample_size,
       (select count(*) from {member.codes()} where status <> 'withdrawn') as codes_spent
     from {member.study()}
     """))
@@ -21,7 +26,7 @@ data Entry is Row { id: Int, seed_id: Int, generation: Size, is_excluded: Bool, 
 // empty, and then plans a join by going through all of its codes again for each respondent.
 fn entries(member: Member) -> sql.Rows<Entry> {
   """
-    select id, seed_id, generation, excluded_because is not null as is_excluded, null as status
+    select id, seed_id, generation, not ({in_sample}) as is_excluded, null as status
     from {member.respondents()}
     union all
     select holder_id, seed_id, 0, false, status from {member.codes()}

@@ -30,7 +30,7 @@ pub fn add_routes(edit router: http.Router<Text>) {
 fn interviews(edit tx: Tx, analyst: Analyst) -> List<Interview> {
   tx.all<Interview>("""
     select id, seed_id, recruiter_id, generation, answers, network_size
-    from {analyst.member.respondents()} where answers is not null order by id
+    from {analyst.member.respondents()} where {census.in_sample} order by id
     """)
 }
 

@@ -52,7 +52,7 @@ data Outline is Json { respondents: List<Node> }
 
 fn show_tree(analyst: Analyst, edit tx: Tx, seed: Int) -> Outline {
   nodes = tx.all<Node>("""
-    select id, recruiter_id, generation, excluded_because is not null as is_excluded
+    select id, recruiter_id, generation, not ({census.in_sample}) as is_excluded
     from {analyst.member.respondents()} where seed_id = {seed} order by id
     """)
   if nodes.is_empty() { fail error.not_found("there's no such seed") }
