@@ -33,10 +33,7 @@ fn entries(member: Member) -> sql.Rows<Entry> {
     """
 }
 
-// A tree's depth is its last generation.
-pub data CountedTree is Row { tree: Tree, excluded: Size, depth: Size }
-
-pub fn trees(member: Member) -> sql.Rows<CountedTree> {
+fn tree_rows(member: Member) -> sql.Rows<Tree> {
   """
     select seed_id, count(*) filter (where status is null and not is_excluded) as size,
       count(*) filter (where is_excluded) as excluded, max(generation) as depth,
@@ -45,13 +42,18 @@ pub fn trees(member: Member) -> sql.Rows<CountedTree> {
     """
 }
 
+// Returns every tree, from the earliest seed's on.
+pub fn trees(edit tx: Tx, member: Member) -> List<Tree> {
+  tx.all<Tree>("select * from {tree_rows(member)} order by seed_id")
+}
+
 pub fn tree(edit tx: Tx, member: Member, seed_id: Int) -> Tree? {
-  tx.one<Tree>("select * from {trees(member).where("seed_id = {seed_id}")}")
+  tx.one<Tree>("select * from {tree_rows(member).where("seed_id = {seed_id}")}")
 }
 
 pub data Candidate is Row { holder: Holder, generation: Size, has_withdrawn_code: Bool }
 
-pub fn candidates(member: Member) -> sql.Rows<Candidate> {
+fn candidate_rows(member: Member) -> sql.Rows<Candidate> {
   """
     select id, seed_id, max(generation) as generation, bool_or(is_excluded) as is_excluded,
       count(*) filter (where status <> 'withdrawn') as codes_spent,
@@ -60,6 +62,10 @@ pub fn candidates(member: Member) -> sql.Rows<Candidate> {
     """
 }
 
+pub fn candidates(edit tx: Tx, member: Member) -> List<Candidate> {
+  tx.all<Candidate>("select * from {candidate_rows(member)}")
+}
+
 pub fn holder(edit tx: Tx, member: Member, id: Int) -> Holder? {
-  tx.find<Holder>(candidates(member), id)
+  tx.find<Holder>(candidate_rows(member), id)
 }

@@ -20,8 +20,8 @@ data Grant is Json { seed_id: Int, respondent_id: Int, generation: Int, codes: I
 
 fn show_plan(analyst: Analyst, edit tx: Tx, wanted: Wanted) -> Plan {
   standing = census.standing(edit tx, analyst.member)
-  trees = tx.all<Tree>("select * from {census.trees(analyst.member)} order by seed_id")
-  candidates = tx.all<Candidate>("select * from {census.candidates(analyst.member)}")
+  trees = census.trees(edit tx, analyst.member)
+  candidates = census.candidates(edit tx, analyst.member)
   grants = plan(standing, trees, candidates, wanted.count else standing.codes_left())
   Plan {
     codes_left: standing.codes_left(),

@@ -22,8 +22,14 @@ pub data Limits is Json, Row {
 // spent unless it has been withdrawn.
 pub data Standing is Row { limits: Limits, sample_size: Size, codes_spent: Size }
 
-// A tree's `size` is its part of the sample. An open code is one that can still admit someone.
-pub data Tree is Row { seed_id: Int, size: Size, open_codes: Size }
+// A seed, and everyone who came through them.
+pub data Tree is Row {
+  seed_id: Int,
+  size: Size,  // Its part of the sample, which leaves out the `excluded`.
+  excluded: Size,
+  depth: Size,       // Its last generation.
+  open_codes: Size,  // Those that can still admit someone.
+}
 
 // A respondent, as someone who might be given codes.
 pub data Holder is Row { id: Int, seed_id: Int, is_excluded: Bool, codes_spent: Size }

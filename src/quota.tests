@@ -11,7 +11,9 @@ fn standing(planned_size: PlannedSize, sample_size: Size, percent: Percent = 25)
   }
 }
 
-fn tree(size: Size, open_codes: Size = 0) -> Tree { Tree { seed_id: 1, size, open_codes } }
+fn tree(size: Size, open_codes: Size = 0) -> Tree {
+  Tree { seed_id: 1, size, excluded: 0, depth: 0, open_codes }
+}
 
 const fresh = Holder { id: 1, seed_id: 1, is_excluded: false, codes_spent: 0 }
 

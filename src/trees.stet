@@ -7,7 +7,7 @@ import server/verbs { Verbs }
 import ./access { Analyst }
 import ./analysis/lineage { Node }
 import ./analysis/shares { Share, share }
-import ./census { CountedTree }
+import ./census
 
 pub fn add_routes(edit router: http.Router<Text>) {
   router.query("GET /studies/:study/trees", list_trees)
@@ -31,19 +31,19 @@ Summary is Json { writes_null = true }
 
 fn list_trees(analyst: Analyst, edit tx: Tx) -> Forest {
   standing = census.standing(edit tx, analyst.member)
-  trees = tx.all<CountedTree>("select * from {census.trees(analyst.member)} order by seed_id")
+  trees = census.trees(edit tx, analyst.member)
   Forest {
     sample_size: standing.sample_size,
     permitted_tree_size: standing.permitted_tree_size(),
     codes_left: standing.codes_left(),
-    trees: trees.map(counted => Summary {
-      seed_id: counted.tree.seed_id,
-      size: counted.tree.size,
-      excluded: counted.excluded,
-      depth: counted.depth,
-      share: share(counted.tree.size, standing.sample_size),
-      open_codes: counted.tree.open_codes,
-      room: standing.room_in(counted.tree),
+    trees: trees.map(tree => Summary {
+      seed_id: tree.seed_id,
+      size: tree.size,
+      excluded: tree.excluded,
+      depth: tree.depth,
+      share: share(tree.size, standing.sample_size),
+      open_codes: tree.open_codes,
+      room: standing.room_in(tree),
     }),
   }
 }

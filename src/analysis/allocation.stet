@@ -1,8 +1,7 @@
 // Shares out codes, so that the smallest trees catch up and their chains get longer.
 import ../quota { Holder, Standing, Tree }
 
-// A tree and all of its respondents, even excluded ones. Those who should get codes first are at
-// the front.
+// A tree and its respondents. Those who should get codes first are at the front.
 pub data Branches { tree: Tree, holders: List<Holder> }
 
 // Returns how many of `codes` each holder should get, in a list for each tree.
@@ -20,14 +19,13 @@ pub fn allocate(standing: Standing, forest: [Branches], codes: Size) -> List<Lis
   claim every i in 0..forest.size {
     every j in 0..forest.size {
       if result[i].sum() > 0 and has_room_left(standing, forest[j], result[j]) {
-        size_with(forest[i], result[i]) <= size_with(forest[j], result[j]) + 1
+        level_with(forest[i], result[i]) <= level_with(forest[j], result[j]) + 1
       }
     }
   }
 
-  // Excluded people count in the order, or giving false responses would move a tree to the front.
   demands = forest.map(branches => Demand {
-    size: branches.tree.potential_size() + branches.holders.count(holder => holder.is_excluded),
+    level: level_of(branches.tree),
     room: min(standing.room_in(branches.tree), allowances(standing, branches).sum()),
   })
 
@@ -56,10 +54,13 @@ spec fn has_room_left(standing: Standing, branches: Branches, grants: [Size]) ->
     and grants.sum() < branches.holders.sum(holder => standing.allowance_left(holder))
 }
 
-spec fn size_with(branches: Branches, grants: [Size]) -> Int {
-  people = branches.tree.size + branches.holders.count(holder => holder.is_excluded)
-  people + branches.tree.open_codes + grants.sum()
+spec fn level_with(branches: Branches, grants: [Size]) -> Int {
+  branches.tree.size + branches.tree.excluded + branches.tree.open_codes + grants.sum()
 }
+
+// The lower a tree's level, the sooner it gets codes. That counts its unused codes, and its
+// excluded people too, or giving false responses would move a tree to the front.
+fn level_of(tree: Tree) -> Int { tree.potential_size() + tree.excluded }
 
 fn allowances(standing: Standing, branches: Branches) -> List<Size> {
   branches.holders.map(holder => standing.allowance_left(holder))
@@ -81,12 +82,12 @@ fn fill_in_order(capacities: [Size], codes: Size) -> List<Size> {
   given
 }
 
-// How large a tree is already, and how many more codes it can take.
-data Demand { size: Size, room: Size }
+// The level that a tree is at, and how many more codes it can take.
+data Demand { level: Size, room: Size }
 
-fn Demand.codes_to_reach(self, level: Int) -> Size { min(max(level - @size, 0), @room) }
+fn Demand.codes_to_reach(self, target: Int) -> Size { min(max(target - @level, 0), @room) }
 
-// Has the same result as giving each code in turn to the smallest tree that has room, or the first
+// Has the same result as giving each code in turn to the lowest tree that has room, or the first
 // of those in a tie.
 fn level_up(demands: [Demand], codes: Size) -> List<Size> {
   claim result.size == demands.size and result.sum() <= codes
@@ -95,23 +96,24 @@ fn level_up(demands: [Demand], codes: Size) -> List<Size> {
   claim every i in 0..demands.size {
     every j in 0..demands.size {
       if result[i] > 0 and result[j] < demands[j].room {
-        demands[i].size + result[i] <= demands[j].size + result[j] + 1
+        demands[i].level + result[i] <= demands[j].level + result[j] + 1
       }
     }
   }
 
-  level = highest_level(demands, codes)
-  var given = List<Size>(), spare = codes - demands.sum(demand => demand.codes_to_reach(level))
+  target = highest_level(demands, codes)
+  var given = List<Size>(), spare = codes - demands.sum(demand => demand.codes_to_reach(target))
   for at, demand in demands {
-    invariant given.sum() + spare + demands[at..].sum(each => each.codes_to_reach(level)) == codes
+    invariant given.sum() + spare + demands[at..].sum(each => each.codes_to_reach(target)) == codes
     invariant given.size == at and every i in 0..at {
-      demands[i].codes_to_reach(level) <= given[i] <= demands[i].codes_to_reach(level + 1)
+      demands[i].codes_to_reach(target) <= given[i] <= demands[i].codes_to_reach(target + 1)
     }
 
-    invariant spare == 0 or given.sum() == demands[..at].sum(each => each.codes_to_reach(level + 1))
+    invariant spare == 0
+      or given.sum() == demands[..at].sum(each => each.codes_to_reach(target + 1))
 
-    due = demand.codes_to_reach(level)
-    extra = min(demand.codes_to_reach(level + 1) - due, spare)
+    due = demand.codes_to_reach(target)
+    extra = min(demand.codes_to_reach(target + 1) - due, spare)
     given.push(due + extra)
     spare -= extra
   }
@@ -119,18 +121,18 @@ fn level_up(demands: [Demand], codes: Size) -> List<Size> {
   given
 }
 
-// Returns the largest size that `codes` can bring every tree up to, as far as each has room.
+// Returns the highest level that `codes` can bring every tree up to, as far as each has room.
 fn highest_level(demands: [Demand], codes: Size) -> Int {
   claim demands.sum(demand => demand.codes_to_reach(result)) <= codes
   claim demands.sum(demand => demand.codes_to_reach(result + 1)) > codes
-    or every demand in demands { demand.size + demand.room <= result }
+    or every demand in demands { demand.level + demand.room <= result }
 
-  var low = 0, high = demands.map(demand => demand.size + demand.room).max() else 0
+  var low = 0, high = demands.map(demand => demand.level + demand.room).max() else 0
   while low < high {
     // The search only ever raises `low` to a level that the codes can pay for.
     invariant demands.sum(demand => demand.codes_to_reach(low)) <= codes
     invariant demands.sum(demand => demand.codes_to_reach(high + 1)) > codes
-      or every demand in demands { demand.size + demand.room <= high }
+      or every demand in demands { demand.level + demand.room <= high }
 
     middle = high - (high - low) / 2
     if demands.sum(demand => demand.codes_to_reach(middle)) <= codes {

@@ -10,6 +10,8 @@ fn branches_of(people: [Person]) -> Branches {
     tree: Tree {
       seed_id: 0,
       size: people.count(person => not person.is_excluded),
+      excluded: people.count(person => person.is_excluded),
+      depth: 0,
       open_codes: people.sum(person => person.open_codes),
     },
     holders: people.map(person => Holder {
@@ -72,7 +74,11 @@ test "a plan is what issuing one code at a time would give" (
 }
 
 test "small trees catch up first, as far as they have room" {
-  demands = [Demand { size: 9, room: 5 }, Demand { size: 2, room: 3 }, Demand { size: 6, room: 9 }]
+  demands = [
+    Demand { level: 9, room: 5 },
+    Demand { level: 2, room: 3 },
+    Demand { level: 6, room: 9 },
+  ]
   expect level_up(demands, 5) == [0, 3, 2]
   expect level_up(demands, 7) == [1, 3, 3]
   expect level_up(demands, 99) == [5, 3, 9]
