@@ -10,7 +10,7 @@ import server/row_ids
 import server/verbs { Verbs }
 import ./access { Codes, Fieldworker, Member, Researcher }
 import ./census
-import ./code
+import ./code_text
 import ./quota { Allowance, Holder, Refusal }
 
 pub fn add_routes(edit router: http.Router<Text>) {
@@ -50,7 +50,7 @@ fn issue(edit tx: Tx, worker: Fieldworker, holder_id: Int, count: Allowance) -> 
   if standing.refusal(tree, holder, count) is some(reason) { fail refused(reason) }
 
   invitations = List.filled_by(count, _ => {
-    Invitation { code: code.draw(), holder_id, seed_id: holder.seed_id, status: :open }
+    Invitation { code: code_text.draw(), holder_id, seed_id: holder.seed_id, status: :open }
   })
 
   _ = tx.insert_all(worker.codes(), invitations)
@@ -70,7 +70,7 @@ fn refused(reason: Refusal) -> error.Error {
 
 fn find(edit tx: Tx, member: Member, typed: Str) -> Invitation {
   unknown = error.new(404, "this study has no such code", code: "unknown_code")
-  text = code.read(typed) else fail unknown
+  text = code_text.read(typed) else fail unknown
   tx.one<Invitation>("select * from {member.codes()} where code = {text}") else fail unknown
 }
 
