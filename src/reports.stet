@@ -59,7 +59,7 @@ fn show_generations(analyst: Analyst, edit tx: Tx, key: Str) -> Trend {
 
 fn show_influence(analyst: Analyst, edit tx: Tx, key: Str) -> Influence {
   (choices, observations) = results(edit tx, analyst, key)
-  influence.weigh(choices, observations)
+  influence.compare_trees(choices, observations)
 }
 
 fn show_estimate(analyst: Analyst, edit tx: Tx, key: Str) -> Estimate {

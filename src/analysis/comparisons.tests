@@ -30,7 +30,7 @@ test "each report on a question is what the plain version gives" (seed: u64) {
     (choices, observations) = (question.labels(), sample.observe(people, at))
     expected = plain.poll(mixed_questions, at, people)
     expect generations.track(choices, observations) == expected.trend()
-    expect influence.weigh(choices, observations) == expected.influence()
+    expect influence.compare_trees(choices, observations) == expected.influence()
     expect homophily.measure(choices, observations) == expected.homophily()
     expect weights.assign(people).map(weighting => estimate.make(choices, at, people, weighting))
       == expected.estimate(people)

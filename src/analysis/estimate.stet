@@ -1,9 +1,10 @@
 // Estimates what the whole audience would answer, by giving each answer its respondent's weight.
 import json { Json }
-import ./influence { Contribution }
-import ./sample { Interview, times_chosen }
+import ./influence
+import ./leave_out { Effect }
+import ./sample { HasChoice, Interview, times_chosen }
 import ./shares { Share, is_nearest, only_one_is_nearest, scaling_keeps_share, shares_of }
-import ./weights { Weighting }
+import ./weights { Weight, Weighting }
 
 // These are as in the influence report, but by weight.
 pub data WeightedTree {
@@ -17,7 +18,7 @@ pub WeightedTree is Json { writes_null = true }
 
 pub data Estimate {
   choices: List<Text>,
-  counts: List<Size>,
+  counts: List<Size>,  // Of people, whatever they weigh.
   median_network_size: Int,
   missing_sizes: Int,  // Among those who answered.
   shares: List<Share>?,
@@ -28,7 +29,11 @@ pub data Estimate {
 
 pub Estimate is Json { writes_null = true }
 
-data WeightedAnswer { seed_id: Int, choice: Size, weight: Size }
+data WeightedAnswer { seed_id: Int, choice: Size, weight: Weight }
+
+WeightedAnswer is HasChoice {
+  fn chosen(self) -> Size { @choice }
+}
 
 // Returns the estimate for the question at position `at`. The weighting is that of `interviews`.
 pub fn make(choices: [Text], at: Size, interviews: [Interview], weighting: Weighting) -> Estimate {
@@ -57,13 +62,14 @@ pub fn make(choices: [Text], at: Size, interviews: [Interview], weighting: Weigh
   }
 
   answers = weighted_answers(interviews, at, weighting.weights)
-  (counts, whole) = (count_choices(choices.size, answers), add_up(choices.size, answers))
-  trees = contributions(answers, whole)
+  counts = sample.tally(choices.size, answers)
+  whole_weights = add_up(choices.size, answers)
+  trees = weighted_trees(answers, whole_weights)
   prove every seed_id: Int {
     if tree_weight(answers, seed_id) > 0 { answers.any(each => each.seed_id == seed_id) }
   }
 
-  shares = if answers.is_empty() { none } else { some(shares_of(whole)) }
+  shares = if answers.is_empty() { none } else { some(shares_of(whole_weights)) }
 
   // A weight that everyone has is a factor of each part and of the whole, so it cancels out.
   proof if shares is some(found) and are_equal(weighting.weights) {
@@ -82,18 +88,13 @@ pub fn make(choices: [Text], at: Size, interviews: [Interview], weighting: Weigh
       each => each.answers[at] is not none and each.network_size is none
     ),
     shares,
-    margins: if trees.size < 2 { none } else { margins(trees, shares_of(whole)) },
+    margins: if trees.size < 2 { none } else { margins(trees, shares_of(whole_weights)) },
     dominant_seed_id: dominant_seed(trees),
-    trees: trees.map(tree => WeightedTree {
-      seed_id: tree.seed_id,
-      share_of_weight: tree.share_of_answers,
-      shares_without: tree.shares_without,
-      shift: tree.shift,
-    }),
+    trees,
   }
 }
 
-fn weighted_answers(interviews: [Interview], at: Size, weights: [Size]) -> List<WeightedAnswer> {
+fn weighted_answers(interviews: [Interview], at: Size, weights: [Weight]) -> List<WeightedAnswer> {
   claim result.size == interviews.count(each => each.has_answered(at))
   claim result.sum(each => each.weight) == weight_in(interviews, at, weights, none)
   claim every seed_id: Int {
@@ -115,19 +116,8 @@ fn weighted_answers(interviews: [Interview], at: Size, weights: [Size]) -> List<
   answers
 }
 
-fn count_choices(choices: Size, answers: [WeightedAnswer]) -> List<Size> {
-  claim result.size == choices and result.sum() == answers.size
-  claim every choice in 0..choices {
-    result[choice] == answers.count(each => each.choice == choice)
-  }
-
-  var counts = List.filled(choices, Size(0))
-  for answer in answers { counts[answer.choice] += 1 }
-  counts
-}
-
 // Returns the total weight of each of the `choices`.
-fn add_up(choices: Size, answers: [WeightedAnswer]) -> List<Size> {
+fn add_up(choices: Size, answers: [WeightedAnswer]) -> List<Weight> {
   claim result.size == choices and result.sum() == answers.sum(each => each.weight)
   claim every choice in 0..choices {
     result[choice] == answers.sum(each => if each.choice == choice { Int(each.weight) } else { 0 })
@@ -141,38 +131,45 @@ fn add_up(choices: Size, answers: [WeightedAnswer]) -> List<Size> {
     }
   }
 
-  var totals = List.filled(choices, Size(0))
+  var totals = List<Weight>.filled(choices, 0)
   for answer in answers { totals[answer.choice] += answer.weight }
   totals
 }
 
-// Compares the trees as the influence report does, with weights in place of its counts.
-fn contributions(answers: [WeightedAnswer], whole: [Size]) -> List<Contribution> {
+fn weighted_trees(answers: [WeightedAnswer], whole_weights: [Weight]) -> List<WeightedTree> {
   claim if answers.is_empty() { result.is_empty() }
   claim every answer in answers { result.any(tree => tree.seed_id == answer.seed_id) }
   claim every tree in result {
-    if tree_weight(answers, tree.seed_id) * 100_000 > whole.sum() * 50_005 {
-      tree.share_of_answers > 0.5
+    if tree_weight(answers, tree.seed_id) * 100_000 > whole_weights.sum() * 50_005 {
+      tree.share_of_weight > 0.5
     }
   }
 
   answers
     .group_by(answer => answer.seed_id)
-    .map((seed_id, own) => influence.contribution(seed_id, add_up(whole.size, own), whole))
+    .map((seed_id, own) => weighted_tree(seed_id, add_up(whole_weights.size, own), whole_weights))
     .sorted_by(tree => tree.seed_id)
 }
 
-// Unlike in the influence report, a majority is judged by the share that's shown.
-fn dominant_seed(trees: [Contribution]) -> Int? {
-  claim (result is not none)
-    == trees.any(tree => tree.share_of_answers > 0.5 or (tree.shift else 0) > 0.05)
+fn weighted_tree(seed_id: Int, own_weights: [Weight], whole_weights: [Weight]) -> WeightedTree {
+  Effect { share_of_whole, shares_without, shift } = leave_out.effect(own_weights, whole_weights)
+  WeightedTree { seed_id, share_of_weight: share_of_whole, shares_without, shift }
+}
 
-  trees.first_where(tree => tree.share_of_answers > 0.5)?.seed_id
-    else influence.furthest_shifting(trees)
+// Unlike in the influence report, a majority is judged by the share that's shown.
+fn dominant_seed(trees: [WeightedTree]) -> Int? {
+  claim (result is not none)
+    == trees.any(tree => tree.share_of_weight > 0.5 or (tree.shift else 0) > 0.05)
+
+  if trees.first_where(tree => tree.share_of_weight > 0.5) is some(majority) {
+    return majority.seed_id
+  }
+
+  trees[try leave_out.furthest(trees.map(tree => tree.shift))].seed_id
 }
 
 // A choice's margin grows with how far leaving out each tree moves its share.
-fn margins(trees: [Contribution], shares: [Share]) -> List<Share> {
+fn margins(trees: [WeightedTree], shares: [Share]) -> List<Share> {
   List.filled_by(shares.size, choice => margin(trees.sum(tree => {
     without = tree.shares_without else panic("another tree has answers")
     (without[choice] - shares[choice]).units.pow(2)
@@ -193,7 +190,7 @@ fn margin(squares: Int) -> Share {
 pub spec fn has_most_weight(
   interviews: [Interview],
   at: Size,
-  weights: [Size],
+  weights: [Weight],
   seed_id: Int,
 ) -> Bool {
   weight_in(interviews, at, weights, seed_id) * 100_000
@@ -201,20 +198,20 @@ pub spec fn has_most_weight(
 }
 
 // The weight of those who answered, in one tree or in all of them.
-spec fn weight_in(interviews: [Interview], at: Size, weights: [Size], seed_id: Int?) -> Int {
+spec fn weight_in(interviews: [Interview], at: Size, weights: [Weight], seed_id: Int?) -> Int {
   if interviews.is_empty() { return 0 }
   last = interviews.size - 1
-  counts = interviews[last].has_answered(at)
+  is_included = interviews[last].has_answered(at)
     and (seed_id else interviews[last].seed_id) == interviews[last].seed_id
   weight_in(interviews[..last], at, weights, seed_id)
-    + if counts { Int(weights.get(last) else 0) } else { 0 }
+    + if is_included { Int(weights.get(last) else 0) } else { 0 }
 }
 
 spec fn tree_weight(answers: [WeightedAnswer], seed_id: Int) -> Int {
   answers.filter(each => each.seed_id == seed_id).sum(each => each.weight)
 }
 
-spec fn are_equal(weights: [Size]) -> Bool {
+spec fn are_equal(weights: [Weight]) -> Bool {
   every weight in weights { weight == weights[0] }
 }
 
@@ -229,7 +226,7 @@ pub proof fn equal_sizes_change_nothing(
       and interviews.all(each => weights.size_used_for(each, interviews, weighting.median) == used)
       and make(choices, at, interviews, weighting) returns weighted
       and sample.observe(interviews, at) returns observations
-      and influence.weigh(choices, observations) returns plain {
+      and influence.compare_trees(choices, observations) returns plain {
     weighted.shares == plain.shares
   }
 
@@ -237,7 +234,7 @@ pub proof fn equal_sizes_change_nothing(
       and interviews.all(each => weights.size_used_for(each, interviews, weighting.median) == used)
       and make(choices, at, interviews, weighting) returns weighted
       and sample.observe(interviews, at) returns observations
-      and influence.weigh(choices, observations) returns plain {
+      and influence.compare_trees(choices, observations) returns plain {
     prove weighting.weights.all(each => each == 1_000_000_000 / used)
     prove are_equal(weighting.weights)
     prove weighted.counts == plain.counts

@@ -1,7 +1,9 @@
-// Finds which seed dominates a result, by working it out again without each one's tree.
+// Finds which seed dominates a result, by working it out again without each one's tree. It counts
+// people, and estimate.stet does the same by weight.
 import json { Json }
+import ./leave_out { Effect }
 import ./sample { Observation }
-import ./shares { Share, distance, share, shares_of, tolerance }
+import ./shares { Share, shares_of }
 
 pub data Contribution {
   seed_id: Int,
@@ -26,7 +28,7 @@ pub data Influence {
 
 pub Influence is Json { writes_null = true }
 
-pub fn weigh(choices: [Text], observations: [Observation]) -> Influence {
+pub fn compare_trees(choices: [Text], observations: [Observation]) -> Influence {
   // The verdict follows from the numbers that are shown beside it.
   claim (result.dominant_seed_id is not none) == result.trees.any(
     tree => tree.counts.sum() * 2 > observations.size or (tree.shift else 0) > 0.05
@@ -53,20 +55,11 @@ pub fn weigh(choices: [Text], observations: [Observation]) -> Influence {
   }
 }
 
-// Compares a tree's `own` total for each choice with the `whole` sample's.
-pub fn contribution(seed_id: Int, own: [Size], whole: [Size]) -> Contribution {
-  claim result.seed_id == seed_id and result.counts == own
-  claim if own.sum() * 100_000 > whole.sum() * 50_005 { result.share_of_answers > 0.5 }
+fn contribution(seed_id: Int, counts: [Size], whole_counts: [Size]) -> Contribution {
+  claim result.seed_id == seed_id and result.counts == counts
 
-  others = List.filled_by(whole.size, choice => whole[choice] - own[choice])
-  shares_without = if others.sum() > 0 { some(shares_of(others)) } else { none }
-  Contribution {
-    seed_id,
-    counts: own,
-    share_of_answers: share(own.sum(), whole.sum()) else panic("a listed tree has answers"),
-    shift: shares_without.map(without => distance(without, shares_of(whole))),
-    shares_without,
-  }
+  Effect { share_of_whole, shares_without, shift } = leave_out.effect(counts, whole_counts)
+  Contribution { seed_id, counts, share_of_answers: share_of_whole, shares_without, shift }
 }
 
 // A tree dominates if it gave most of the answers. Failing that, the one whose removal would move
@@ -87,32 +80,5 @@ fn dominant_seed(trees: [Contribution], answers: Int) -> Int? {
     return majority.seed_id
   }
 
-  furthest_shifting(trees)
-}
-
-// Returns the first of the trees with the largest shift, if that's over the tolerance.
-pub fn furthest_shifting(trees: [Contribution]) -> Int? {
-  claim (result is not none) == trees.any(tree => (tree.shift else 0) > 0.05)
-  claim if result is some(seed_id) {
-    any tree in trees {
-      tree.seed_id == seed_id
-        and every other in trees { (other.shift else 0) <= (tree.shift else 0) }
-    }
-  }
-
-  var dominant: Int? = none, furthest = tolerance
-  for at, tree in trees {
-    invariant furthest >= tolerance and (dominant is none) == (furthest == tolerance)
-    invariant every seen in trees[..at] { (seen.shift else 0) <= furthest }
-    invariant if dominant is some(seed_id) {
-      any seen in trees[..at] { seen.seed_id == seed_id and seen.shift == some(furthest) }
-    }
-
-    if tree.shift is some(shift) and shift > furthest {
-      dominant = tree.seed_id
-      furthest = shift
-    }
-  }
-
-  dominant
+  trees[try leave_out.furthest(trees.map(tree => tree.shift))].seed_id
 }

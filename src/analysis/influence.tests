@@ -1,5 +1,5 @@
 // Each row has a tree's count of each choice, and the seeds are numbered from 1.
-fn weighed(rows: [[Size; 2]]) -> Influence {
+fn compared(rows: [[Size; 2]]) -> Influence {
   var observations = List<Observation>()
   for at, row in reverse rows {
     for choice, count in row {
@@ -8,11 +8,11 @@ fn weighed(rows: [[Size; 2]]) -> Influence {
     }
   }
 
-  weigh(["tacos", "curry"], observations)
+  compare_trees(["tacos", "curry"], observations)
 }
 
 test "a tree dominates by being different, though it isn't the largest" {
-  found = weighed([[10, 30], [10, 30], [20, 0]])
+  found = compared([[10, 30], [10, 30], [20, 0]])
   expect found.dominant_seed_id == 3
   expect found.trees[2] == Contribution {
     seed_id: 3,
@@ -24,22 +24,22 @@ test "a tree dominates by being different, though it isn't the largest" {
 }
 
 test "a tree dominates by giving most of the answers, even if the others agree" {
-  expect weighed([[1, 1], [30, 30], [2, 2]]).dominant_seed_id == 2
-  expect weighed([[0, 0], [3, 1]]).dominant_seed_id == 2
-  expect weighed([[3, 1]]).trees[0].shift is none
+  expect compared([[1, 1], [30, 30], [2, 2]]).dominant_seed_id == 2
+  expect compared([[0, 0], [3, 1]]).dominant_seed_id == 2
+  expect compared([[3, 1]]).trees[0].shift is none
 }
 
 test "nobody dominates trees that agree to within the tolerance" {
-  expect weighed([]).dominant_seed_id is none
-  expect weighed([[11, 9], [9, 11]]).dominant_seed_id is none
-  expect weighed([[12, 8], [8, 12]]).dominant_seed_id == 1  // A tie goes to the earlier seed.
+  expect compared([]).dominant_seed_id is none
+  expect compared([[11, 9], [9, 11]]).dominant_seed_id is none
+  expect compared([[12, 8], [8, 12]]).dominant_seed_id == 1  // A tie goes to the earlier seed.
 }
 
 test "the result without a tree is what a study without it would show" (rows: List<[u8; 2]>) {
   counts = rows.map(row => [Size(row[0]), Size(row[1])])
-  for tree in weighed(counts).trees {
+  for tree in compared(counts).trees {
     var others = copy counts
     _ = others.remove(tree.seed_id - 1)
-    expect tree.shares_without == weighed(others).shares
+    expect tree.shares_without == compared(others).shares
   }
 }

@@ -76,15 +76,22 @@ pub fn observe(interviews: [Interview], question: Size) -> List<Observation> {
   })
 }
 
-// Counts how many made each of the `choices`.
-pub fn tally(choices: Size, observations: [Observation]) -> List<Size> {
-  claim result.size == choices and result.sum() == observations.size
+// Someone's answer, however it's held.
+pub trait HasChoice { chosen(self) -> Size }
+
+pub Observation is HasChoice {
+  fn chosen(self) -> Size { @choice }
+}
+
+// Counts how many people made each of the `choices`.
+pub fn tally<T: HasChoice>(choices: Size, answers: [T]) -> List<Size> {
+  claim result.size == choices and result.sum() == answers.size
   claim every choice in 0..choices {
-    result[choice] == observations.count(each => each.choice == choice)
+    result[choice] == answers.count(each => each.chosen() == choice)
   }
 
   var counts = List.filled(choices, Size(0))
-  for observation in observations { counts[observation.choice] += 1 }
+  for answer in answers { counts[answer.chosen()] += 1 }
   counts
 }
 

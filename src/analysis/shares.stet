@@ -35,16 +35,16 @@ pub proof fn only_one_is_nearest(a: Share, b: Share, part: Int, whole: Int) {
 // Two results are taken to agree if no choice's share differs by more than this.
 pub const tolerance: Share = 0.05
 
-// Returns each choice's share of `counts`, which has at least one answer in it.
-pub fn shares_of(counts: [Int]) -> List<Share> {
-  claim result.size == counts.size
-  claim if counts.size > 0 { counts.sum() != 0 }
-  claim if counts.sum() > 0 {
-    every choice, count in counts { is_nearest(result[choice], count, counts.sum()) }
+// Returns each choice's share of `totals`, which are of people or of weight, and aren't all 0.
+pub fn shares_of(totals: [Int]) -> List<Share> {
+  claim result.size == totals.size
+  claim if totals.size > 0 { totals.sum() != 0 }
+  claim if totals.sum() > 0 {
+    every choice, part in totals { is_nearest(result[choice], part, totals.sum()) }
   }
 
-  total = counts.sum()
-  counts.map(count => share(count, total) else panic("there's an answer"))
+  whole = totals.sum()
+  totals.map(part => share(part, whole) else panic("there's an answer"))
 }
 
 // Returns the largest difference in any one choice's share.

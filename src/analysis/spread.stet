@@ -258,7 +258,7 @@ fn examine(
     answered: observations.size,
     pairs: mixing.overall.pairs,
     settled_at: generations.track(choices, observations).settled_at,
-    dominant_seed_id: influence.weigh(choices, observations).dominant_seed_id,
+    dominant_seed_id: influence.compare_trees(choices, observations).dominant_seed_id,
     weighted_dominant_seed_id: if weighting is some(found) {
       estimate.make(choices, at, interviews, found).dominant_seed_id
     } else {
@@ -328,7 +328,7 @@ spec fn is_about(finding: Finding, question: Question, at: Size, interviews: [In
     and finding.answered == answers_to(interviews, at)
     and finding.pairs == homophily.measure(choices, observations).overall.pairs
     and finding.settled_at == generations.track(choices, observations).settled_at
-    and finding.dominant_seed_id == influence.weigh(choices, observations).dominant_seed_id
+    and finding.dominant_seed_id == influence.compare_trees(choices, observations).dominant_seed_id
     and finding.weighted_dominant_seed_id == match weights.assign(interviews) {
       some(weighting) => estimate.make(choices, at, interviews, weighting).dominant_seed_id
       none => none

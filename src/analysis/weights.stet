@@ -2,11 +2,13 @@
 import ../questionnaire { NetworkSize }
 import ./sample { Interview }
 
-// A weight is in billionths, so that this is 1.
-const whole_weight = 1_000_000_000
+// How much an answer counts for, in billionths.
+pub type Weight = Size
+
+const weight_of_one = 1_000_000_000
 
 // `weights` has an item for each interview, in order.
-pub data Weighting { median: NetworkSize, weights: List<Size> }
+pub data Weighting { median: NetworkSize, weights: List<Weight> }
 
 // Weighs everyone in the sample, whatever they answered. It's none if nobody gave a network size.
 pub fn assign(interviews: [Interview]) -> Weighting? {
@@ -29,7 +31,7 @@ pub fn assign(interviews: [Interview]) -> Weighting? {
   median = try median_size(interviews)
   ids = Set.of(interviews.map(person => person.id))
   recruits = count_recruits(interviews)
-  var weights = List<Size>()
+  var weights = List<Weight>()
   for at, person in interviews {
     invariant weights.size == at and every done in 0..at {
       weights[done] == 1_000_000_000 / size_used_for(interviews[done], interviews, median)
@@ -39,7 +41,7 @@ pub fn assign(interviews: [Interview]) -> Weighting? {
     prove has_recruiter == interviews.any(other => person.recruiter_id == some(other.id))
     contacts = (recruits.get(person.id) else 0) + if has_recruiter { 1 } else { 0 }
     used = used_size(person.network_size, contacts, median)
-    weights.push(whole_weight / used)
+    weights.push(weight_of_one / used)
   }
 
   Weighting { median, weights }
