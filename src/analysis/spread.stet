@@ -2,23 +2,18 @@
 import json { Json }
 import ../questionnaire { Question }
 import ../quota { Percent }
+import ./closed_groups { closed_among, is_cut_off, shows_closed }
 import ./estimate
 import ./generations
-import ./homophily { Homophily, pairs_from, pairs_in, pairs_into, pairs_within }
+import ./homophily { pairs_in }
 import ./influence
-import ./sample { Interview, Observation }
+import ./oversized_trees { tree_size }
+import ./sample { Interview }
 import ./shares { Share, share }
 import ./weights { Weighting }
 
 // A seed's circle is their friends, and their friends' friends.
 const last_generation_in_circle = 2
-
-// Above this, recruitment hardly crosses from one group to another.
-const max_homophily: Share = 0.7
-
-// A group's own index only counts if chance would have brought it this many recruits with another
-// answer. So a handful of pairs, or one rare answer, can't hold a survey back.
-const min_crossings_by_chance = 10
 
 // With fewer pairs than this, a question says too little about whether its groups mix.
 const min_pairs = 20
@@ -143,7 +138,7 @@ pub fn judge(questions: [Question], interviews: [Interview], max_tree_percent: P
   }
 
   beyond = interviews.count(interview => interview.generation > last_generation_in_circle)
-  oversized_trees = oversized(interviews, max_tree_percent)
+  oversized = oversized_trees.find(interviews, max_tree_percent)
   weighting = weights.assign(interviews)
   findings = List.filled_by(questions.size, at => examine(questions[at], at, interviews, weighting))
 
@@ -171,14 +166,15 @@ pub fn judge(questions: [Question], interviews: [Interview], max_tree_percent: P
 
   concerns = Concern.all.filter(concern => match concern {
     :near_seeds => beyond == 0 or beyond * 2 < interviews.size
-    :oversized_tree => not oversized_trees.is_empty()
+    :oversized_tree => not oversized.is_empty()
     :unsettled => counted.any(finding => finding.settled_at is none)
     :dominated => counted.any(
       finding => finding.dominant_seed_id is not none
         or finding.weighted_dominant_seed_id is not none
     )
-    :closed_groups =>
-      counted.any(finding => is_high(finding.homophily) or not finding.closed_choices.is_empty())
+    :closed_groups => counted.any(
+      finding => closed_groups.is_high(finding.homophily) or not finding.closed_choices.is_empty()
+    )
     :few_pairs => counted.any(finding => finding.pairs < min_pairs)
   })
 
@@ -194,7 +190,7 @@ pub fn judge(questions: [Question], interviews: [Interview], max_tree_percent: P
     concerns,
     sample_size: interviews.size,
     share_beyond_circles: share(beyond, interviews.size),
-    oversized_trees,
+    oversized_trees: oversized,
     questions: findings,
   }
 }
@@ -202,30 +198,6 @@ pub fn judge(questions: [Question], interviews: [Interview], max_tree_percent: P
 // A question counts if someone in the sample answered it, or if nobody answered any.
 spec fn counts(finding: Finding, findings: [Finding]) -> Bool {
   finding.answered >= 1 or every other in findings { other.answered == 0 }
-}
-
-// Codes are rationed by the planned size, so a tree can be oversized until the others catch up.
-fn oversized(interviews: [Interview], max_tree_percent: Percent) -> List<Int> {
-  claim every seed_id: Int {
-    result.has(seed_id)
-      == (tree_size(interviews, seed_id) * 100 > max_tree_percent * interviews.size)
-  }
-
-  var sizes = Map<Int, Int>()
-  for at, interview in interviews {
-    invariant every seed_id: Int {
-      (sizes.get(seed_id) else 0) == tree_size(interviews[..at], seed_id)
-    }
-
-    sizes.increment(interview.seed_id)
-  }
-
-  sizes.retain((_, size) => size * 100 > max_tree_percent * interviews.size)
-  sizes.keys().sorted()
-}
-
-spec fn tree_size(interviews: [Interview], seed_id: Int) -> Int {
-  interviews.count(interview => interview.seed_id == seed_id)
 }
 
 fn examine(
@@ -265,51 +237,8 @@ fn examine(
       none
     },
     homophily: mixing.overall.index,
-    closed_choices: closed_choices(mixing),
+    closed_choices: closed_groups.find(mixing),
   }
-}
-
-fn is_high(index: Share?) -> Bool { index is some(found) and found > max_homophily }
-
-fn closed_choices(report: Homophily) -> List<Text> {
-  claim result == closed_among(report, report.groups.size)
-
-  all_pairs = report.overall.pairs
-  var closed = List<Text>()
-  for choice, group in report.groups {
-    invariant closed == closed_among(report, choice)
-
-    // Chance would bring it `pairs * others / all_pairs` of these. Not dividing keeps that exact.
-    others = all_pairs - report.groups.sum(each => each.recruited[choice])
-    if is_high(group.likeness.index)
-        and group.likeness.pairs * others >= min_crossings_by_chance * all_pairs {
-      closed.push(group.choice)
-    }
-  }
-
-  closed
-}
-
-// The choices of the closed groups, among the report's first `groups`.
-spec fn closed_among(report: Homophily, groups: Int) -> [Text] {
-  range_list(0, groups)
-    .filter(choice => shows_closed(report, choice))
-    .map(choice => report.groups[choice].choice)
-}
-
-spec fn shows_closed(report: Homophily, choice: Int) -> Bool {
-  group = report.groups.get(choice) else return false
-  others = report.overall.pairs - report.groups.sum(each => each.recruited.get(choice) else 0)
-  (group.likeness.index else 0) > 0.7 and group.likeness.pairs * others >= 10 * report.overall.pairs
-}
-
-// No invitation crosses into this group or out of it, and there are 20 pairs or more on each side.
-spec fn is_cut_off(observations: [Observation], choice: Int) -> Bool {
-  inside = pairs_within(observations, choice)
-  pairs_from(observations, choice) == inside
-    and pairs_into(observations, choice) == inside
-    and inside >= 20
-    and pairs_in(observations) - inside >= 20
 }
 
 spec fn answers_to(interviews: [Interview], at: Size) -> Int {
