@@ -2,12 +2,13 @@
 // with the real ones, and have to stay that way, or one slip would change both.
 import ../questionnaire { NetworkSize, Question }
 import ./estimate { Estimate, WeightedTree }
+import ./findings { Finding }
 import ./generations { Generation, Trend }
 import ./homophily { Group, Homophily, Likeness }
 import ./influence { Contribution, Influence }
 import ./sample { Interview }
 import ./shares { Share }
-import ./spread { Concern, Finding, Spread }
+import ./spread { Concern, Spread }
 
 fn ratio(part: Int, whole: Int) -> Share? {
   if whole == 0 { none } else { Share.from_ratio(part, whole, :half_even) }
