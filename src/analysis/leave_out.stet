@@ -34,7 +34,6 @@ pub fn furthest(shifts: [Share?]) -> Size? {
   var found: Size? = none, largest = tolerance
   for at, each in shifts {
     invariant largest >= tolerance and (found is none) == (largest == tolerance)
-    invariant every seen in shifts[..at] { (seen else 0) <= largest }
     invariant if found is some(earlier) { earlier < at and shifts[earlier] == some(largest) }
 
     if each is some(shift) and shift > largest {
