@@ -28,22 +28,19 @@
 - A tree's permitted size rounds down. Seeds need no code, so no share limits them.
 - A code that's already out still works if the limits are lowered, or if exclusions put its tree
   over its share. Codes don't expire.
-- A withdrawn code frees its place in the allowance, the tree's share and the budget. A used code
-  stays spent, even if its respondent is excluded.
+- A used code stays spent, even if its respondent is excluded.
 - A request for several codes gets all of them or none.
 - A code may be typed in either case, with or without its hyphen. O is read as 0, and I and L as 1.
 - A refused interview doesn't use up its code.
-- An exclusion can't be undone. It and the withdrawal of that person's unused codes both happen, or
-  neither does. If an older build excluded someone, their unused codes are withdrawn at startup.
-- An excluded recruiter's own recruiter doesn't stand in for them in a pair.
+- An exclusion needs a reason that isn't blank, of at most 1,000 characters. It and the withdrawal of
+  that person's unused codes both happen, or neither does.
 - In a plan, someone who has had a code withdrawn or replaced comes last in their tree. Ties go to
   the earlier seed, and to the newer respondent.
-- Each question has one answer from fixed choices, and may be skipped.
 - A network size of 0 counts as given.
 - A tree's share of the answers is judged exactly, unlike its `share_of_weight`.
 - An estimate of an unknown question gets 404, even if nobody gave a network size.
 - A study has at most 50 questions of 20 choices, 1,000 seeds including excluded ones, a budget and
-  a planned size of 20,000, and 10 codes for each respondent.
+  a planned size of 20,000, and 10 codes for each respondent. A plan's `count` is from 0 to 20,000.
 - A researcher may put any account on the team without asking. Anyone who isn't on the team gets 404,
   including the operator.
 - A new token ends the account's last one.

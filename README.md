@@ -1,41 +1,146 @@
 # Survey Recruitment Waves
 
-An HTTP service for surveys in which respondents recruit one another with invitation codes. It
-rebuilds the recruitment trees, shows whether the survey has spread beyond the circles of the people
-it started with (its *seeds*), estimates what the whole audience would answer, and suggests who
-should get the remaining codes.
+This is an HTTP service for surveying a scarce audience, such as food truck owners, by having
+respondents recruit one another. Each respondent gets a few invitation codes to pass on, and
+interviewers record the answers and which code brought each person. The service tells you whether the
+survey has spread beyond the circles of the people it started with, estimates what the whole audience
+would answer, and suggests who should get the remaining codes.
+
+## How a study works
+
+A *study* is one survey, with its own questions, limits and team. Each question has fixed choices, of
+which a respondent picks one or none.
+
+- A *seed* is someone the study starts with, who needs no code.
+- A *code* is issued to a respondent, its *holder*, and admits one new respondent. The holder is then
+  that person's *recruiter*. A code is `open` until it's `used` or `withdrawn`.
+- A *tree* is a seed and everyone who came through them. It goes by the seed's id.
+- A *generation* is how far someone is from their seed. A seed is in generation 0, their recruits are
+  in generation 1, and so on.
+- The *sample* is everyone who has been recorded, except those who were *excluded* for giving a false
+  response. Every result is worked out from the sample, and a tree's *size* is its part of it.
+- A *network size* is how many of the audience a respondent says they know.
+
+Four limits decide who may have new codes. A withdrawn code counts toward none of them.
+
+| Limit | Meaning |
+|-|-|
+| `planned_size` | How large you intend the sample to be |
+| `max_tree_percent` | A tree's *permitted share*, which its size and its open codes together may not pass. It's a percentage of the planned size, or of the sample once that's larger |
+| `codes_per_respondent` | Each respondent's *allowance* of codes |
+| `code_budget` | The *budget* of codes for the whole study |
+
+With a planned size of 300 and a limit of 30%, a tree gets codes until it could reach 90 people. How
+many more codes its share permits is its *room*.
 
 ## Running it
 
-It needs Postgres 14 or later, and creates its own tables. Several copies can share a database. Stop
-older builds when you upgrade, since the database may refuse their writes.
+The service needs Postgres 14 or later, and creates its own tables. These commands build it and serve
+127.0.0.1:8080, on a development database that comes with Stet.
 
-    stet build
-    export ADMIN_TOKEN=$(openssl rand -hex 16)
-    kit/bin/with-database tmp/main &
+```sh
+stet build
+export ADMIN_TOKEN=$(openssl rand -hex 16)
+kit/bin/with-database tmp/main &
+```
 
-That serves 127.0.0.1:8080 on a development database. Set `DATABASE_URL` to use your own, and `HOST`
-and `PORT` to listen elsewhere. Once it prints `ready`:
+Set `DATABASE_URL` to use your own database, and `HOST` and `PORT` to listen elsewhere. Several copies
+can share a database. Stop older builds when you upgrade, since the database may refuse their writes.
 
-    call() { curl -s "127.0.0.1:8080$1" -H "Authorization: Bearer $TOKEN" ${2:+--json} ${2:+"$2"}; }
-    TOKEN=$ADMIN_TOKEN
-    call /accounts '{"name": "Rita"}'
-    TOKEN=$(call /accounts/1/token '{}' | cut -d'"' -f4)
+`GET /healthz` needs no token, and only shows that the process is up. **It says `ok` while the database
+is down.**
 
-    call /studies '{"name": "Food trucks",
-      "limits": {"planned_size": 300, "max_tree_percent": 30,
-                 "codes_per_respondent": 3, "code_budget": 600},
-      "questions": [{"key": "food", "prompt": "What do you sell?", "choices": ["tacos", "curry"]}]}'
-    call /studies/1/seeds '{"answers": {"food": "tacos"}, "network_size": 20}'
-    CODE=$(call /studies/1/respondents/1/codes '{"count": 2}' | cut -d'"' -f4)
-    call /studies/1/respondents '{"code": "'$CODE'", "answers": {"food": "curry"}}'
-    call /studies/1/spread
-    call /studies/1/questions/food/estimate
-    call '/studies/1/code-plan?count=3'
+## An example
+
+Once the server prints `ready`, run this in the same shell. It needs `jq`, and `curl` 7.82 or later.
+The *operator*, who has `ADMIN_TOKEN`, gives Rita an account and a token, and she starts a study.
+
+```sh
+call() {
+  curl -s -w '\n' "127.0.0.1:8080$1" -H "Authorization: Bearer $TOKEN" ${2:+--json} ${2:+"$2"}
+}
+
+TOKEN=$ADMIN_TOKEN
+ACCOUNT=$(call /accounts '{"name": "Rita"}' | jq .id)
+TOKEN=$(call /accounts/$ACCOUNT/token '{}' | jq -r .token)
+
+STUDY=/studies/$(call /studies '{"name": "Food trucks",
+  "limits": {"planned_size": 300, "max_tree_percent": 30,
+             "codes_per_respondent": 3, "code_budget": 600},
+  "questions": [{"key": "food", "prompt": "What do you sell?",
+                 "choices": ["tacos", "curry"]}]}' | jq .id)
+```
+
+She records two seeds and three recruits. Each recruit comes with a code that was issued to their
+recruiter. Here the taco sellers each know 20 truck owners, and the curry sellers know 10.
+
+```sh
+call $STUDY/seeds '{"answers": {"food": "tacos"}, "network_size": 20}'
+call $STUDY/seeds '{"answers": {"food": "curry"}, "network_size": 10}'
+
+# This takes the recruiter's id, and the recruit's food and network size.
+recruit() {
+  CODE=$(call $STUDY/respondents/$1/codes '{"count": 1}' | jq -r '.codes[0]')
+  call $STUDY/respondents '{"code": "'$CODE'", "answers": {"food": "'$2'"}, "network_size": '$3'}'
+}
+
+recruit 1 tacos 20
+recruit 2 tacos 20
+recruit 3 curry 10
+```
+
+```json
+{"id":1,"seed_id":1,"recruiter_id":null,"generation":0}
+{"id":2,"seed_id":2,"recruiter_id":null,"generation":0}
+{"id":3,"seed_id":1,"recruiter_id":1,"generation":1}
+{"id":4,"seed_id":2,"recruiter_id":2,"generation":1}
+{"id":5,"seed_id":1,"recruiter_id":3,"generation":2}
+```
+
+The *verdict* says whether the survey has spread. With five people it hasn't, and the `concerns` say
+why. The replies below have line breaks added, and "Reading the results" explains their fields.
+
+```sh
+call $STUDY/spread
+```
+
+```json
+{"has_spread":false,"concerns":["near_seeds","oversized_tree","unsettled","dominated","few_pairs"],
+ "sample_size":5,"share_beyond_circles":0.0000,"oversized_trees":[1,2],
+ "questions":[{"key":"food","answered":5,"pairs":3,"settled_at":null,"dominant_seed_id":1,
+   "weighted_dominant_seed_id":1,"homophily":-0.4000,"closed_choices":[]}]}
+```
+
+The *estimate* is for the whole audience. Three of the five sell tacos, but they know twice as many
+people and so were likelier to be invited. It puts tacos at 43%, with a margin of 24 points.
+
+```sh
+call $STUDY/questions/food/estimate
+```
+
+```json
+{"choices":["tacos","curry"],"counts":[3,2],"median_network_size":20,"missing_sizes":0,
+ "shares":[0.4286,0.5714],"margins":[0.2382,0.2382],"dominant_seed_id":1,
+ "trees":[{"seed_id":1,"share_of_weight":0.5714,"shares_without":[0.3333,0.6667],"shift":0.0953},
+   {"seed_id":2,"share_of_weight":0.4286,"shares_without":[0.5000,0.5000],"shift":0.0714}]}
+```
+
+The *plan* suggests who should get the next three codes. It gives two to the smaller tree and one to
+the larger, each time to the latest generation. It doesn't issue them.
+
+```sh
+call "$STUDY/code-plan?count=3"
+```
+
+```json
+{"codes_left":597,"codes_planned":3,
+ "grants":[{"seed_id":1,"respondent_id":5,"generation":2,"codes":1},
+   {"seed_id":2,"respondent_id":4,"generation":1,"codes":2}]}
+```
 
 ## Routes
 
-The operator, who has `ADMIN_TOKEN`, adds accounts with `POST /accounts` and gives each a token with
+The operator adds accounts with `POST /accounts`, and gives each a token with
 `POST /accounts/:id/token`. Any account can `POST /studies`, which makes it that study's researcher,
 and `GET /studies` lists its own. The rest are under `/studies/:study`, for that study's
 **r**esearchers, **i**nterviewers and **a**nalysts.
@@ -62,12 +167,24 @@ and `GET /studies` lists its own. The rest are under `/studies/:study`, for that
 | `GET /spread` | r a | Whether the survey has spread, and if not, why |
 | `GET /code-plan?count=` | r a | Who should get the next `count` codes, or all that are left |
 
-The reply to `PUT /team/:account`, and each item of `GET /team`, has the `account_id`, the account's
-`name` and the `role`. **Check the name, since that account has access at once.** An unknown account
-gets 404 `unknown_account`. Any researcher can learn any account's name this way.
+### Lists and errors
 
-`network_size` is how many of the audience the person knows, a whole number from 0 to 10,000. It may
-be null or left out.
+A list with `items` comes 100 at a time, so pass its `next` as `?after=`. The last page has no `next`.
+An error is `{"error": …}`, often with a `code` such as `code_used` or `tree_full`.
+
+### The team
+
+The reply to `PUT /team/:account`, and each item of `GET /team`, has the `account_id`, the account's
+`name` and the `role`. **Check the name, since that account has access at once.** Any researcher can
+learn any account's name this way. An unknown account gets 404 `unknown_account`.
+
+### Interviews
+
+`answers` gives a choice for each question's key, and leaves out any question that was skipped.
+`network_size` is a whole number from 0 to 10,000, and may be null or left out. Neither can be edited
+afterward, and interviewers can't read them back.
+
+### Replacing a code
 
 Replace a code that has been lost or has reached strangers. The reply is 201 with the new code, as
 `GET /codes/:code` shows it. It's one code for another, so it takes no more of the holder's allowance,
@@ -75,18 +192,25 @@ the tree's share or the budget. But it's refused if one of those limits is alrea
 be after it's lowered (409 `tree_full`, `allowance_spent` or `budget_spent`). **The old code then
 still works, so ask a researcher to withdraw it.**
 
-An exclusion withdraws that person's unused codes, which frees their places in the tree's share and
-the budget. Their used codes, their recruits and their recruits' codes stay as they are.
+### Excluding a response
 
-A list with `items` comes 100 at a time, so pass its `next` as `?after=`. An error is `{"error": …}`,
-often with a `code` such as `code_used` or `tree_full`.
+An exclusion can't be undone. It erases that person's answers and network size, and takes them out of
+the sample. It also withdraws their unused codes, which frees those places in the tree's share and the
+budget. Their used codes, their recruits and their recruits' codes stay as they are. If an older build
+excluded someone and left their codes open, those are withdrawn at startup.
 
-To retry a write safely, send an `Idempotency-Key` header. A hash of that request is then kept for a
-day. It stays even if the response is excluded, because a retried interview must still get its
-respondent's id. During that day, someone who knows or guesses the key can test a guess at the erased
-answers and network size, if they also have the sending account's token or can read the database.
-That includes the operator, who can give any account a new token. So use random keys, and keep them
-private.
+### Retrying a write
+
+To retry a write safely, send an `Idempotency-Key` header. **A retry gets the first reply, even if a
+code in it has since been replaced or withdrawn.** `GET /codes/:code` shows a code as it is now. Using
+the same key for a different request gets 409 `key_reused`.
+
+A hash of the request is kept for a day. It stays even if the response is excluded, because a retried
+interview must still get its respondent's id. During that day, someone who knows or guesses the key can
+test a guess at the erased answers and network size, if they also have the sending account's token or
+can read the database. That includes the operator, who can give any account a new token. **A backup
+keeps the hash past its day, and with it the means to test those guesses.** So use random keys, and
+keep them private.
 
 ## Reading the results
 
@@ -97,7 +221,50 @@ the trees' shares and the code plan count people, so they describe the sample an
 **A margin is a rough guide, which only reflects how much the trees disagree.** It can't show a bias
 that they all share, and a few small trees that happen to agree give a margin of 0.
 
-Shares run from 0 to 1, and are in the order of the question's choices.
+Shares run from 0 to 1, and are in the order of the question's choices. No report can notice a group
+that nobody has reached.
+
+### The reports on one question
+
+The **generations** report gives the shares in each generation, and the *cumulative* shares of that
+generation and all before it. The **influence** report gives the sample's `counts` and `shares`, and
+how far leaving out each tree would move them.
+
+The **homophily** report measures how often people invite others like themselves. A *pair* is a
+recruiter and their recruit who are both in the sample, and both answered the question. An excluded
+recruiter's own recruiter doesn't stand in for them. A *group* is the recruiters who gave one answer.
+The report has an `index` for each group, and one `overall`. That's 1 if people only invite their own
+kind, 0 at chance and -1 if they never do. It's null if there are no pairs, or if every recruit and
+recruiter gave the same answer, and it's 0 if no recruit could have matched.
+
+### The verdict
+
+A survey `has_spread` when it has none of these `concerns`:
+
+| Concern | Meaning |
+|-|-|
+| `near_seeds` | Under half of the sample is in generation 3 or later |
+| `oversized_tree` | A tree has more than `max_tree_percent` of the sample so far |
+| `unsettled` | A question has no generation from which its cumulative shares stay within 0.05 of the whole sample's, with a quarter of its answers coming later |
+| `dominated` | One tree gave over half of a question's answers, or leaving it out moves a share by over 0.05. Or the question's estimate has a dominant seed, which is its `weighted_dominant_seed_id` |
+| `closed_groups` | A question has a closed group, or its `overall` homophily index is over 0.7. A null index doesn't count |
+| `few_pairs` | A question has fewer than 20 pairs. The other concerns are still raised, however few there are |
+
+A seed's *circle* is generations 0 to 2 of their tree, and `share_beyond_circles` is the part of the
+sample that came later. `oversized_tree` goes by the sample so far, while codes go by the planned size
+until the sample passes it. So early on, a tree can be oversized and still get codes.
+
+A group is *closed* if its own `index`, as the homophily report shows it, is over 0.7, and chance alone
+would have brought it at least 10 recruits with another answer. That number is the group's pairs, times
+the exact share of all the question's pairs whose recruit gave another answer. Several answers that
+only mix with one another aren't taken together as a group.
+
+Each of the verdict's `questions` gives how many people in the sample `answered` it, and its `pairs`,
+as its homophily report counts them `overall`. It lists its closed groups in `closed_choices`, in the
+question's order. **20 pairs are a minimum, and don't prove that groups mix.**
+
+A question that nobody in the sample answered is listed, but raises no concern. **One answer is enough
+for it to count.** If nobody answered any question, they all count.
 
 ### The estimate
 
@@ -116,7 +283,7 @@ sample gave a network size, the reply is 409 `no_network_sizes`.
 
 | Field | Meaning |
 |-|-|
-| `choices`, `counts` | As in the influence report |
+| `choices`, `counts` | The choices, and how many people in the sample made each |
 | `median_network_size` | The study's median |
 | `missing_sizes` | How many of those who answered gave no size. The more there are, the less is corrected, so publish this too |
 | `shares` | Each choice's share of the weight, or null if nobody answered |
@@ -124,46 +291,15 @@ sample gave a network size, the reply is 409 `no_network_sizes`.
 | `dominant_seed_id` | The tree whose `share_of_weight`, as shown, is over 0.5. Failing that, the one with the largest `shift` over 0.05, with ties to the earlier seed. Otherwise null |
 | `margins` | For each choice, square each tree's `shares_without` minus `shares`, as shown, and add them up. The margin is twice the square root of that, rounded up to four places, and at most 1. It's null if fewer than two trees have answers |
 
-### The verdict and the plan
-
-The homophily `index` is 1 if people only invite their own kind, 0 at chance and -1 if they never do.
-It's null if no recruiter and recruit both answered, or if every recruit and recruiter gave the same
-answer, and it's 0 if no recruit could have matched. A survey `has_spread` when it has none of these
-`concerns`:
-
-| Concern | Meaning |
-|-|-|
-| `near_seeds` | Under half of the sample is in generation 3 or later |
-| `oversized_tree` | A tree has more than `max_tree_percent` of the sample so far |
-| `unsettled` | A question has no generation from which its cumulative shares stay within 0.05 of the whole sample's, with a quarter of its answers coming later |
-| `dominated` | One tree gave over half of a question's answers, or leaving it out moves a share by over 0.05. Or the question's estimate has a dominant seed, which is its `weighted_dominant_seed_id` |
-| `closed_groups` | A question has a closed group, or its `overall` homophily index is over 0.7. A null index doesn't count |
-| `few_pairs` | A question has fewer than 20 pairs. The other concerns are still raised, however few there are |
-
-A *pair* is a recruiter and their recruit who are both in the sample, and both answered the question.
-Each of the verdict's `questions` gives its `pairs`, as its homophily report counts them `overall`,
-and how many people in the sample `answered` it. **20 pairs are a minimum, and don't prove that groups
-mix.**
-
-A question that nobody in the sample answered is listed, but raises no concern. **One answer is enough
-for it to count.** If nobody answered any question, they all count.
-
-A *group* is the recruiters who gave one answer to a question. It's *closed* if its own `index`, as
-the homophily report shows it, is over 0.7, and chance alone would have brought it at least 10
-recruits with another answer. That number is the group's pairs, times the exact share of all the
-question's pairs whose recruit gave another answer. Each of the verdict's `questions` lists its
-closed groups in `closed_choices`, in the question's order. Several answers that only mix with one
-another aren't taken together as a group.
-
-For issuing codes, a tree's permitted share is `max_tree_percent` of the `planned_size`, or of the
-sample so far once that's larger. So early on, a tree can be oversized and still get codes.
+### The plan
 
 The plan gives each code to the smallest tree that has room, counting its excluded people and its
 unused codes, and within that tree to the latest generation. Excluded people only count for that
-order, and not toward a tree's size, share or room. No report can notice a group that nobody has
-reached.
+order, and not toward a tree's size, share or room.
 
 ## What's proved, and what's tested
+
+`stet prove` checks the proofs, and `stet test --scripts` runs the tests.
 
 The proofs cover decisions and calculations. **The SQL that loads and saves their data is only
 tested, and so are the routes that pass it to them and act on their answers.** That includes counting
@@ -229,9 +365,9 @@ right recruiter's answer, and working out the gaps, shifts and indexes that the 
 - Who may see and change what is tried on every route. Two more tests look for any reply that tells
   an interviewer what someone answered or how many they know, or tells another study that someone was
   recruited. They don't look at timing.
-- Races, crashes and retries, including pairs of writes that compete for a tree's last place, and
-  codes that are used and replaced at once, or while their holder is excluded, through two copies of
-  the server.
+- Writes are raced, interrupted by crashes and retried. That includes pairs of writes that compete for
+  a tree's last place, and codes that are used and replaced at once, or while their holder is excluded,
+  through two copies of the server.
 - An exclusion withdraws only that person's unused codes, and an upgrade those of people who were
   excluded before it.
 - The team's replies name the right accounts.
